@@ -1,0 +1,58 @@
+// The geometry of a tile grid, and of the runs that a drag makes across it.
+
+// North is toward smaller y, as on a screen.
+pub table Side | dx: Int | dy: Int {
+  north        | 0       | -1
+  east         | 1       | 0
+  south        | 0       | 1
+  west         | -1      | 0
+}
+
+pub table Side.clockwise(self) -> Side {
+  :north => :east
+  :east  => :south
+  :south => :west
+  :west  => :north
+}
+
+pub fn Side.opposite(self) -> Side { @clockwise().clockwise() }
+
+pub data Cell { x: Int, y: Int }
+
+pub fn Cell.toward(self, side: Side, distance: Int = 1) -> Cell {
+  Cell { x: @x + side.dx * distance, y: @y + side.dy * distance }
+}
+
+pub type Bend = horizontal_first | vertical_first
+
+// A line of cells with at most one corner. One-way pieces flow from its start to its end.
+pub data Run { start: Cell, end: Cell, bend: Bend = :horizontal_first }
+
+// One cell of a run, and the sides that the run comes in and goes out by. The first stop has no
+// entry, and the last has no exit.
+pub data Stop { cell: Cell, entry: Side?, exit: Side? }
+
+// Lists the run's cells in order.
+pub fn Run.stops(self) -> List<Stop> {
+  var stops = List<Stop>(), cell = @start, entry: Side? = none
+  loop {
+    exit = @heading_from(cell)
+    stops.push(Stop { cell, entry, exit })
+    side = exit else return stops
+    cell = cell.toward(side)
+    entry = side.opposite()
+  }
+}
+
+fn Run.heading_from(self, cell: Cell) -> Side? {
+  horizontal = heading(cell.x, @end.x, :west, :east)
+  vertical = heading(cell.y, @end.y, :north, :south)
+  match @bend {
+    :horizontal_first => horizontal else vertical
+    :vertical_first => vertical else horizontal
+  }
+}
+
+fn heading(from: Int, to: Int, falling: Side, rising: Side) -> Side? {
+  if to < from { falling } else if to > from { rising } else { none }
+}
