@@ -2,6 +2,7 @@
 
 pub module
 
+import ./src/drag
 import ./src/grid
 
 pub type Side = grid.Side
@@ -9,3 +10,7 @@ pub type Cell = grid.Cell
 pub type Bend = grid.Bend
 pub type Run = grid.Run
 pub type Stop = grid.Stop
+
+pub type Point = drag.Point
+pub type TileSize = drag.TileSize
+pub type Drag = drag.Drag

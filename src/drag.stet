@@ -1,0 +1,78 @@
+// Follows the pointer while its button is down, and works out which run the player means.
+
+import ./grid { Bend, Cell, Run }
+
+// A position in pixels, measured from the top left corner of cell (0, 0).
+pub data Point { x: Int, y: Int }
+
+// A tile's width and height in pixels.
+pub type TileSize = Int where it >= 1
+
+pub type Drag {
+  tile_size: TileSize,
+  start: Cell,
+  // Where the movement that decides the bend is measured from.
+  origin: Point,
+  pointer: Point,
+  // This is none until the pointer has shown which way it's going.
+  bend: Bend? = none,
+  // Whether the player has come back to the starting cell to choose again.
+  has_returned: Bool = false,
+}
+
+// Starts a drag where the button went down. With the default tile size, points are simply cells.
+pub fn Drag.new(pressed: Point, tile_size: TileSize = 1) -> Drag {
+  Drag { tile_size, start: cell_at(pressed, tile_size), origin: pressed, pointer: pressed }
+}
+
+// The first clear movement out of the starting cell decides the bend. Going back to that cell lets
+// the player choose again.
+pub fn Drag.move_to(edit self, pointer: Point) {
+  was_away = @end() != @start
+  @pointer = pointer
+  if @end() != @start {
+    if @bend is none and @has_moved_clearly() { @bend = @likeliest_bend() }
+  } else if @has_returned or (was_away and @bend is not none) {
+    // The way back isn't part of the next movement, so that's measured from the last point here.
+    @has_returned = true
+    @origin = pointer
+    @bend = none
+  }
+}
+
+// Moves the corner to the other side, as many games do when a key is pressed.
+pub fn Drag.flip(edit self) {
+  @bend = match @run().bend {
+    :horizontal_first => :vertical_first
+    :vertical_first => :horizontal_first
+  }
+}
+
+pub fn Drag.run(self) -> Run {
+  Run { start: @start, end: @end(), bend: @bend else @likeliest_bend() }
+}
+
+fn Drag.end(self) -> Cell { cell_at(@pointer, @tile_size) }
+
+// A press near a tile's edge slips over it easily, so less than half a tile shows nothing. Nor does
+// an exact diagonal.
+fn Drag.has_moved_clearly(self) -> Bool {
+  (across, down) = @travel()
+  across != down and 2 * max(across, down) >= @tile_size
+}
+
+fn Drag.likeliest_bend(self) -> Bend {
+  (across, down) = @travel()
+  if down > across { :vertical_first } else { :horizontal_first }
+}
+
+// The distance between two Ints may not fit in one.
+fn Drag.travel(self) -> (i128, i128) {
+  (distance(@origin.x, @pointer.x), distance(@origin.y, @pointer.y))
+}
+
+fn distance(a: Int, b: Int) -> i128 { i128(max(a, b)) - i128(min(a, b)) }
+
+fn cell_at(point: Point, tile_size: TileSize) -> Cell {
+  Cell { x: point.x.floor_div(tile_size), y: point.y.floor_div(tile_size) }
+}

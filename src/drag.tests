@@ -1,0 +1,49 @@
+// Presses at the first point, and moves through the rest.
+fn dragged(points: [(Int, Int)], tile_size: TileSize = 1) -> Drag {
+  var drag = Drag(Point { x: points[0].0, y: points[0].1 }, tile_size)
+  for (x, y) in points[1..] { drag.move_to(Point { x, y }) }
+  drag
+}
+
+test "the first movement decides the bend, wherever the pointer goes next" {
+  expect dragged([(0, 0), (1, 0), (2, 9)]).run().bend == :horizontal_first
+  expect dragged([(0, 0), (0, -1), (9, 2)]).run().bend == :vertical_first
+}
+
+test "a jump counts as its longer direction, and an exact diagonal decides nothing" {
+  expect dragged([(0, 0), (2, 3), (9, 3)]).run().bend == :vertical_first
+  expect dragged([(0, 0), (1, 1), (1, 2), (9, 2)]).run().bend == :vertical_first
+}
+
+test "slipping over the edge of a tile doesn't decide the bend" {
+  expect dragged([(31, 10), (33, 10), (34, 40), (200, 70)], 32).run()
+    == Run { start: Cell { x: 0, y: 0 }, end: Cell { x: 6, y: 2 }, bend: :vertical_first }
+}
+
+test "going back to the starting cell lets the player choose again" {
+  expect dragged([(0, 0), (3, 0), (0, 0), (0, 1), (5, 1)]).run().bend == :vertical_first
+
+  // This comes back in at the east edge, crosses the tile, and leaves by the south.
+  there_and_back = [(16, 16), (90, 16), (31, 20), (4, 20), (4, 38), (200, 70)]
+  expect dragged(there_and_back, 32).run().bend == :vertical_first
+}
+
+test "a flip outlasts later movement" {
+  var drag = dragged([(0, 0), (1, 0), (4, 4)])
+  drag.flip()
+  drag.move_to(Point { x: 9, y: 1 })
+  expect drag.run().bend == :vertical_first
+  drag.flip()
+  expect drag.run().bend == :horizontal_first
+}
+
+expect dragged([(-1, -33)], 32).run().start == Cell { x: -1, y: -2 }
+
+test "a run goes from the press to the pointer" (pressed: Point, moves: List<Point>) {
+  var drag = Drag(pressed)
+  for point in moves {
+    drag.move_to(point)
+    expect drag.run().start == Cell { x: pressed.x, y: pressed.y }
+    expect drag.run().end == Cell { x: point.x, y: point.y }
+  }
+}
