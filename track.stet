@@ -2,8 +2,10 @@
 
 pub module
 
+import ./src/board
 import ./src/drag
 import ./src/grid
+import ./src/piece
 
 pub type Side = grid.Side
 pub type Cell = grid.Cell
@@ -14,3 +16,11 @@ pub type Stop = grid.Stop
 pub type Point = drag.Point
 pub type TileSize = drag.TileSize
 pub type Drag = drag.Drag
+
+pub type Price = piece.Price
+pub type Opening = piece.Opening
+pub type Piece = piece.Piece
+
+pub type Obstacle = board.Obstacle
+pub type PlaceError = board.PlaceError
+pub type Board = board.Board

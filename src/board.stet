@@ -1,0 +1,90 @@
+// The grid and what stands on it, and which of its pieces are connected.
+
+import ./grid { Cell, Side }
+import ./piece { Opening, Piece }
+
+// A pair of crossing pieces can pass over or under a spannable obstacle, but not a solid one.
+pub type Obstacle = spannable | solid
+
+// A piece is stored as its position in the catalog.
+type Tile = obstacle(Obstacle) | piece(Size)
+
+// Only the cells that hold something take memory, so a board can be as large as you like.
+pub type Board {
+  pub readonly width: Size,
+  pub readonly height: Size,
+  pub readonly catalog: List<Piece>,
+  tiles: Map<Cell, Tile>,
+}
+  claim every cell, tile in @tiles {
+    0 <= cell.x < @width
+      and 0 <= cell.y < @height
+      and if tile is :piece(index) { index < @catalog.size }
+  }
+
+pub type PlaceError = off_board | not_in_catalog
+
+PlaceError is Shown {
+  fn text(self) -> Text {
+    match self {
+      :off_board => "that cell isn't on the board"
+      :not_in_catalog => "that piece isn't in the board's catalog"
+    }
+  }
+}
+
+// Makes an empty board, whose top left cell is (0, 0).
+pub fn Board.new(width: Size, height: Size, take catalog: List<Piece>) -> Board {
+  Board { width, height, catalog, tiles: Map() }
+}
+
+pub fn Board.has(self, cell: Cell) -> Bool { 0 <= cell.x < @width and 0 <= cell.y < @height }
+
+pub fn Board.piece_at(self, cell: Cell) -> read Piece? {
+  from self
+
+  // No board ever holds a piece from outside its catalog.
+  claim if result is some(piece) { @catalog.has(piece) }
+
+  :piece(index) = try @tiles.get(cell) else return none
+  @catalog[index]
+}
+
+pub fn Board.obstacle_at(self, cell: Cell) -> Obstacle? {
+  if @tiles.get(cell) is some(:obstacle(obstacle)) { obstacle } else { none }
+}
+
+// Lists the cells that hold a piece or an obstacle, in no particular order.
+pub fn Board.occupied_cells(self) -> List<Cell> { @tiles.keys() }
+
+// Puts a piece down for free, in place of whatever was there, as when a level is loaded. Unlike a
+// run, this can break connections.
+pub fn Board.place(edit self, cell: Cell, piece: Piece) fails PlaceError {
+  if not @has(cell) { fail :off_board }
+  index = @catalog.find(piece) else fail :not_in_catalog
+  @tiles[cell] = :piece(index)
+}
+
+// Puts an obstacle down, in place of whatever was there.
+pub fn Board.obstruct(edit self, cell: Cell, obstacle: Obstacle = :spannable) fails PlaceError {
+  if not @has(cell) { fail :off_board }
+  @tiles[cell] = :obstacle(obstacle)
+}
+
+pub fn Board.clear(edit self, cell: Cell) { _ = @tiles.swap_remove(cell) }
+
+// Returns the cell that the piece here is connected to through this side, whichever way it flows.
+pub fn Board.connection(self, cell: Cell, side: Side) -> Cell? {
+  piece = try @piece_at(cell)
+  if piece.opening(side).meets(@opening_facing(cell, side, piece.network)) {
+    cell.toward(side)
+  } else {
+    none
+  }
+}
+
+// Returns what the neighbor on this side offers to a piece of the network.
+internal fn Board.opening_facing(self, cell: Cell, side: Side, network: Str) -> Opening {
+  neighbor = @piece_at(cell.toward(side)) else return :closed
+  if neighbor.network == network { neighbor.opening(side.opposite()) } else { :closed }
+}

@@ -1,0 +1,59 @@
+// What a catalog is made of.
+
+import ./grid { Side }
+
+// The limit is there so that the price of any run that fits in memory fits in an Int.
+pub type Price = Int where 0 <= it <= 0xffff_ffff
+
+// What one side of a piece lets through.
+pub table Opening | takes_in: Bool | gives_out: Bool {
+  closed          | false          | false
+  inlet           | true           | false
+  outlet          | false          | true
+  two_way         | true           | true
+}
+
+// Whether anything can pass, in either direction, between two openings that face each other.
+pub fn Opening.meets(self, other: Opening) -> Bool {
+  (@gives_out and other.takes_in) or (@takes_in and other.gives_out)
+}
+
+// One piece, facing one way. All of its open sides are joined to each other.
+pub data Piece {
+  name: Text,
+  // Only pieces of the same network connect. To any other, this piece is an obstacle.
+  network: Text,
+  price: Price,
+  north: Opening = :closed,
+  east: Opening = :closed,
+  south: Opening = :closed,
+  west: Opening = :closed,
+  // A fixed piece, such as a station or a pump, can be joined, but a run never lays or replaces it.
+  is_fixed: Bool = false,
+  // How many quarter turns clockwise its picture needs.
+  turns: Int where 0 <= it < 4 = 0,
+}
+
+pub fn Piece.opening(self, side: Side) -> Opening {
+  match side {
+    :north => @north
+    :east => @east
+    :south => @south
+    :west => @west
+  }
+}
+
+// Returns this piece, and each quarter turn of it that connects differently.
+pub fn Piece.rotations(self) -> List<Piece> {
+  var rotations: List<Piece> = [self], next = @turned()
+  while Piece { ..next, turns: @turns } != self {
+    rotations.push(next)
+    next = next.turned()
+  }
+
+  rotations
+}
+
+fn Piece.turned(self) -> Piece {
+  Piece { ..self, north: @west, east: @north, south: @east, west: @south, turns: (@turns + 1) % 4 }
+}
