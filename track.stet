@@ -19,6 +19,7 @@ pub type Drag = drag.Drag
 
 pub type Price = piece.Price
 pub type Opening = piece.Opening
+pub type Span = piece.Span
 pub type Piece = piece.Piece
 
 pub type Obstacle = board.Obstacle

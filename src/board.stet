@@ -1,7 +1,7 @@
 // The grid and what stands on it, and which of its pieces are connected.
 
 import ./grid { Cell, Side }
-import ./piece { Opening, Piece }
+import ./piece { Piece, Span }
 
 // A pair of crossing pieces can pass over or under a spannable obstacle, but not a solid one.
 pub type Obstacle = spannable | solid
@@ -74,17 +74,41 @@ pub fn Board.obstruct(edit self, cell: Cell, obstacle: Obstacle = :spannable) fa
 pub fn Board.clear(edit self, cell: Cell) { _ = @tiles.swap_remove(cell) }
 
 // Returns the cell that the piece here is connected to through this side, whichever way it flows.
+// That's its neighbor, or the other end of its span.
 pub fn Board.connection(self, cell: Cell, side: Side) -> Cell? {
   piece = try @piece_at(cell)
-  if piece.opening(side).meets(@opening_facing(cell, side, piece.network)) {
-    cell.toward(side)
+  if piece.spans_toward(side) { return @partner(cell) }
+  if @would_join(cell, side, piece) { cell.toward(side) } else { none }
+}
+
+// Returns the other end of a crossing, if this cell holds one end of a connected pair.
+pub fn Board.partner(self, cell: Cell) -> Cell? {
+  piece = try @piece_at(cell)
+  span = try piece.span
+  far_cell = try @next_span_end(cell, piece.network, span)
+  far = try @piece_at(far_cell)
+  back = span.side.opposite()
+  if far.spans_toward(back) and piece.opening(span.side).meets(far.opening(back)) {
+    far_cell
   } else {
     none
   }
 }
 
-// Returns what the neighbor on this side offers to a piece of the network.
-internal fn Board.opening_facing(self, cell: Cell, side: Side, network: Str) -> Opening {
-  neighbor = @piece_at(cell.toward(side)) else return :closed
-  if neighbor.network == network { neighbor.opening(side.opposite()) } else { :closed }
+// Whether the piece, if it stood in this cell, would connect to its neighbor on this side.
+internal fn Board.would_join(self, cell: Cell, side: Side, piece: Piece) -> Bool {
+  @piece_at(cell.toward(side)) is some(neighbor)
+    and neighbor.network == piece.network
+    and piece.ground_opening(side).meets(neighbor.ground_opening(side.opposite()))
+}
+
+// Finds the nearest piece in reach that would end a span from this cell.
+fn Board.next_span_end(self, cell: Cell, network: Str, span: Span) -> Cell? {
+  for gap in 0..span.reach + 1 {
+    far_cell = cell.toward(span.side, gap + 1)
+    if not @has(far_cell) { return none }
+    if @piece_at(far_cell) is some(far) and far.stops_span(network, span) { return far_cell }
+  }
+
+  none
 }

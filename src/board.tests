@@ -37,3 +37,27 @@ test "neighbors connect if they share a network and something can flow between t
   expect board.connection(at(2), :east) == at(3) and board.connection(at(3), :west) == at(2)
   expect board.connection(at(each(1, 3, 4, 5)), :east) is none
 }
+
+const tunnel = Span { kind: "tunnel", reach: 2, side: :east }
+const way_down = Piece { ..belt, span: tunnel }
+const way_up = Piece { ..belt, span: tunnel.reversed() }
+
+test "a pair connects across its reach, and not to what it passes" {
+  board = row([belt, way_down, belt, none, way_up, belt])
+  expect board.connection(at(1), :east) == at(4) and board.connection(at(4), :west) == at(1)
+  expect board.connection(at(1), :west) == at(0) and board.connection(at(2), :west) is none
+  expect row([way_down, way_up]).partner(at(0)) == at(1)
+  expect row([way_down, none, none, none, way_up]).partner(at(each(0, 4))) is none
+}
+
+test "an end pairs only with the nearest end of its kind" {
+  board = row([way_down, way_down, way_up])
+  expect board.partner(at(0)) is none and board.partner(at(1)) == at(2)
+
+  ramp = Piece { ..way_up, span: Span { kind: "bridge", reach: 2, side: :west } }
+  expect row([way_down, ramp, way_up]).partner(at(0)) == at(2)
+}
+
+test "two entrances don't make a pair" {
+  expect row([way_down, Piece { ..belt_back, span: tunnel.reversed() }]).partner(at(0)) is none
+}

@@ -18,6 +18,18 @@ pub fn Opening.meets(self, other: Opening) -> Bool {
   (@gives_out and other.takes_in) or (@takes_in and other.gives_out)
 }
 
+// Makes a piece one end of a crossing, such as a bridge's ramp or a tunnel's mouth. Its opening on
+// `side` skips the neighboring cells, and leads to the next end of the same kind and reach.
+pub data Span {
+  kind: Text,
+  // The most cells that can lie between the two ends.
+  reach: Size,
+  side: Side,
+}
+
+// Returns the span that the other end has.
+pub fn Span.reversed(self) -> Span { Span { ..self, side: @side.opposite() } }
+
 // One piece, facing one way. All of its open sides are joined to each other.
 pub data Piece {
   name: Text,
@@ -28,6 +40,7 @@ pub data Piece {
   east: Opening = :closed,
   south: Opening = :closed,
   west: Opening = :closed,
+  span: Span? = none,
   // A fixed piece, such as a station or a pump, can be joined, but a run never lays or replaces it.
   is_fixed: Bool = false,
   // How many quarter turns clockwise its picture needs.
@@ -43,6 +56,22 @@ pub fn Piece.opening(self, side: Side) -> Opening {
   }
 }
 
+pub fn Piece.spans_toward(self, side: Side) -> Bool { @span is some(span) and span.side == side }
+
+// Returns what a neighbor on this side sees. A span passes it by.
+pub fn Piece.ground_opening(self, side: Side) -> Opening {
+  if @spans_toward(side) { :closed } else { @opening(side) }
+}
+
+// Whether this piece would end such a span of the network, facing either way along it.
+internal fn Piece.stops_span(self, network: Str, span: Span) -> Bool {
+  @network == network
+    and @span is some(own)
+    and own.kind == span.kind
+    and own.reach == span.reach
+    and (own.side == span.side or own.side == span.side.opposite())
+}
+
 // Returns this piece, and each quarter turn of it that connects differently.
 pub fn Piece.rotations(self) -> List<Piece> {
   var rotations: List<Piece> = [self], next = @turned()
@@ -55,5 +84,13 @@ pub fn Piece.rotations(self) -> List<Piece> {
 }
 
 fn Piece.turned(self) -> Piece {
-  Piece { ..self, north: @west, east: @north, south: @east, west: @south, turns: (@turns + 1) % 4 }
+  Piece {
+    ..self,
+    north: @west,
+    east: @north,
+    south: @east,
+    west: @south,
+    span: @span.map(span => Span { ..span, side: span.side.clockwise() }),
+    turns: (@turns + 1) % 4,
+  }
 }

@@ -17,3 +17,9 @@ test "each rotation is the last one turned clockwise" (piece: Piece) {
     }
   }
 }
+
+test "a span turns with its piece" {
+  span = Span { kind: "bridge", reach: 3, side: :east }
+  ramp = Piece { name: "ramp", network: "road", price: 1, west: :two_way, east: :two_way, span }
+  expect ramp.rotations().filter_map(piece => piece.span?.side) == [:east, :south, :west, :north]
+}
