@@ -4,8 +4,10 @@ pub module
 
 import ./src/board
 import ./src/drag
+import ./src/fit
 import ./src/grid
 import ./src/piece
+import ./src/preview
 
 pub type Side = grid.Side
 pub type Cell = grid.Cell
@@ -25,3 +27,7 @@ pub type Piece = piece.Piece
 pub type Obstacle = board.Obstacle
 pub type PlaceError = board.PlaceError
 pub type Board = board.Board
+
+pub type Blocker = fit.Blocker
+pub type Ghost = preview.Ghost
+pub type Preview = preview.Preview

@@ -32,6 +32,10 @@ pub data Run { start: Cell, end: Cell, bend: Bend = :horizontal_first }
 // entry, and the last has no exit.
 pub data Stop { cell: Cell, entry: Side?, exit: Side? }
 
+internal fn Stop.has_side(self, side: Side) -> Bool { @entry == side or @exit == side }
+
+internal fn Stop.is_end(self) -> Bool { @entry is none or @exit is none }
+
 // Lists the run's cells in order.
 pub fn Run.stops(self) -> List<Stop> {
   var stops = List<Stop>(), cell = @start, entry: Side? = none

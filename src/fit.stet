@@ -1,0 +1,126 @@
+// Chooses the piece for one cell of a run.
+
+import ./board { Board }
+import ./grid { Side, Stop }
+import ./piece { Opening, Piece }
+
+// Why a cell prevents building.
+pub table Blocker | message: Str {
+  off_board       | "is off the board"
+  obstacle        | "has an obstacle"
+  other_network   | "has a piece of another network"
+  wrong_way       | "flows the other way"
+  no_piece        | "needs a piece that the catalog doesn't have"
+}
+
+// What a run is laying.
+internal data Brush { network: Text, is_one_way: Bool }
+
+// `lay` holds a position in the catalog.
+internal type Fit = keep | lay(Size) | blocked(Blocker)
+
+// A network with no two-way pieces to lay, such as belts, is one-way without being asked.
+internal fn Brush.new(catalog: [Piece], network: Str, is_one_way: Bool) -> Brush {
+  has_two_way = catalog.any(piece => can_lay(piece, network) and is_two_way(piece))
+  Brush { network, is_one_way: is_one_way or not has_two_way }
+}
+
+internal fn fit(board: Board, brush: Brush, stop: Stop) -> Fit {
+  if board.obstacle_at(stop.cell) is not none { return :blocked(:obstacle) }
+  if board.piece_at(stop.cell) is some(existing) {
+    if existing.network != brush.network { return :blocked(:other_network) }
+    if carries(existing, stop) { return :keep }
+    if opposes(existing, stop) { return :blocked(:wrong_way) }
+    if existing.is_fixed { return :blocked(:no_piece) }
+  }
+
+  var best: (Rank, Size)? = none
+  for index, piece in board.catalog {
+    if not suits(board, brush, stop, piece) { continue }
+    candidate = (rank(board, brush, stop, piece), index)
+    if best is none or (best is some(leader) and candidate < leader) { best = candidate }
+  }
+
+  if best is some((_, index)) { :lay(index) } else { :blocked(:no_piece) }
+}
+
+fn can_lay(piece: Piece, network: Str) -> Bool { piece.network == network and not piece.is_fixed }
+
+fn is_two_way(piece: Piece) -> Bool { Side.all.any(side => piece.opening(side) == :two_way) }
+
+// Whether the run can pass through the piece, in the direction that it was dragged.
+fn carries(piece: Piece, stop: Stop) -> Bool {
+  if stop.entry is some(side) and not piece.ground_opening(side).takes_in { return false }
+  if stop.exit is some(side) and not piece.ground_opening(side).gives_out { return false }
+  true
+}
+
+fn opposes(piece: Piece, stop: Stop) -> Bool {
+  (stop.entry is some(entry) and piece.opening(entry) == :outlet)
+    or (stop.exit is some(exit) and piece.opening(exit) == :inlet)
+}
+
+// Whether the piece may be laid at this stop.
+fn suits(board: Board, brush: Brush, stop: Stop, piece: Piece) -> Bool {
+  can_lay(piece, brush.network)
+    and piece.span is none
+    and carries(piece, stop)
+    and Side.all.all(side => suits_side(board, brush, stop, piece, side))
+}
+
+fn suits_side(board: Board, brush: Brush, stop: Stop, piece: Piece, side: Side) -> Bool {
+  opening = piece.opening(side)
+  if opening_before(board, stop, side) is some(before) { return opening == before }
+  if stop.has_side(side) { return brush.is_one_way or opening == :two_way }
+
+  // A spare opening mustn't join a line that the player only dragged past.
+  is_free_end(board, stop) or not board.would_join(stop.cell, side, piece)
+}
+
+// Returns the opening that the piece which is there now has on this side, if it's open.
+fn opening_before(board: Board, stop: Stop, side: Side) -> Opening? {
+  opening = (try board.piece_at(stop.cell)).opening(side)
+  if opening == :closed { none } else { opening }
+}
+
+// Whether the run starts or ends here on bare ground, where it may join open ends that face it.
+fn is_free_end(board: Board, stop: Stop) -> Bool {
+  stop.is_end() and board.piece_at(stop.cell) is none
+}
+
+// Orders the pieces that suit a stop. The fields are in order of importance, and less is better.
+data Rank {
+  // Sides that would carry a one-way run both ways.
+  two_way_sides: Int,
+  // Sides where the piece wouldn't join a neighbor that the run doesn't reach.
+  unjoined_sides: Int,
+  open_sides: Int,
+  // If an end has to have a spare opening, that should point along the run.
+  veers: Bool,
+  price: Int,
+}
+
+Rank is Ordered
+
+fn rank(board: Board, brush: Brush, stop: Stop, piece: Piece) -> Rank {
+  var rank = Rank {
+    two_way_sides: 0,
+    unjoined_sides: 0,
+    open_sides: 0,
+    veers: false,
+    price: piece.price,
+  }
+
+  for side in Side.all {
+    opening = piece.opening(side)
+    if opening != :closed { rank.open_sides += 1 }
+    if stop.has_side(side) {
+      if brush.is_one_way and opening == :two_way { rank.two_way_sides += 1 }
+    } else {
+      if not board.would_join(stop.cell, side, piece) { rank.unjoined_sides += 1 }
+      if opening != :closed and not stop.has_side(side.opposite()) { rank.veers = true }
+    }
+  }
+
+  rank
+}

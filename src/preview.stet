@@ -1,0 +1,53 @@
+// Shows what a run would build, and builds it.
+
+import ./board { Board }
+import ./fit { Blocker, Brush, fit }
+import ./grid { Cell, Run }
+import ./piece { Piece, Price }
+
+// A piece that a run would lay.
+pub data Ghost { piece: Piece, replaces: Piece?, price: Price }
+
+pub data Preview {
+  // What was asked for.
+  run: Run,
+  network: Text,
+  is_one_way: Bool,
+  // Only the cells that would change, in the order of the run.
+  ghosts: Map<Cell, Ghost> = Map(),
+  // The total of the ghosts' prices.
+  price: Int = 0,
+  // The cells that prevent building.
+  blockers: Map<Cell, Blocker> = Map(),
+}
+
+pub fn Preview.can_build(self) -> Bool { @blockers.is_empty() }
+
+// Works out what laying the run would do. `is_one_way` matters only in a network that has both
+// one-way and two-way pieces.
+pub fn Preview.new(board: Board, run: Run, network: Str, is_one_way: Bool = false) -> Preview {
+  var preview = Preview { run, network, is_one_way }
+  for cell in [run.start, run.end] {
+    if not board.has(cell) { preview.blockers[cell] = :off_board }
+  }
+
+  if not preview.can_build() { return preview }
+
+  brush = Brush(board.catalog, network, is_one_way)
+  for stop in run.stops() {
+    match fit(board, brush, stop) {
+      :keep => {}
+      :lay(index) =>
+        preview.ghosts[stop.cell] = ghost_of(board.catalog[index], board.piece_at(stop.cell))
+      :blocked(blocker) => preview.blockers[stop.cell] = blocker
+    }
+  }
+
+  for _, ghost in preview.ghosts { preview.price += ghost.price }
+  preview
+}
+
+// An upgrade costs the difference. It's never a refund, so no drag can earn money.
+fn ghost_of(piece: Piece, replaces: read Piece?) -> Ghost {
+  Ghost { piece, replaces, price: max(piece.price - (replaces?.price else 0), 0) }
+}
