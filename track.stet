@@ -31,3 +31,4 @@ pub type Board = board.Board
 pub type Blocker = fit.Blocker
 pub type Ghost = preview.Ghost
 pub type Preview = preview.Preview
+pub type CommitError = preview.CommitError

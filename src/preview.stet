@@ -51,3 +51,30 @@ pub fn Preview.new(board: Board, run: Run, network: Str, is_one_way: Bool = fals
 fn ghost_of(piece: Piece, replaces: read Piece?) -> Ghost {
   Ghost { piece, replaces, price: max(piece.price - (replaces?.price else 0), 0) }
 }
+
+// `stale` means that the same run would now be previewed differently.
+pub type CommitError = blocked | stale
+
+CommitError is Shown {
+  fn text(self) -> Text {
+    match self {
+      :blocked => "something prevents building this run"
+      :stale => "this preview no longer matches the board"
+    }
+  }
+}
+
+// Lays the ghosts, and returns the price to charge. If it fails, nothing has changed.
+pub fn Preview.commit(self, edit board: Board) -> Int fails CommitError {
+  // The run is planned again, so that no preview is trusted: it may be old, edited or another
+  // board's. A change elsewhere on the board doesn't spoil it.
+  current = Preview(board, @run, @network, @is_one_way)
+  if current != self { fail :stale }
+  if not current.can_build() { fail :blocked }
+
+  for cell, ghost in current.ghosts {
+    board.place(cell, ghost.piece) catch _ { panic("a ghost is a catalog piece, on the board") }
+  }
+
+  current.price
+}

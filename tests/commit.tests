@@ -1,0 +1,44 @@
+import track { Preview }
+import ../demo/sample
+import ./helpers { board, cell, run }
+
+test "a commit lays the ghosts and returns their price" {
+  var town = board(".│.")
+  expect Preview(town, run((0, 0), (2, 0)), "road").commit(edit town) == 31
+  expect sample.draw(town) == "╶┼╴"
+}
+
+test "a blocked run builds nothing" {
+  var town = board(".#.")
+  expect Preview(town, run((0, 0), (2, 0)), "road").commit(edit town) fails :blocked
+  expect sample.draw(town) == ".#."
+}
+
+test "a preview can't be charged for twice" {
+  var town = board("...")
+  preview = Preview(town, run((0, 0), (2, 0)), "road")
+  expect preview.commit(edit town) == 26
+  expect preview.commit(edit town) fails :stale
+}
+
+test "of two players' previews that cross, the second has to be made again" {
+  var town = board("... ... ...")
+  across = Preview(town, run((0, 1), (2, 1)), "road")
+  down = Preview(town, run((1, 0), (1, 2)), "road")
+  _ = across.commit(edit town)
+  expect down.commit(edit town) fails :stale
+  expect sample.draw(town) == "...\n╶─╴\n..."
+}
+
+test "a change elsewhere doesn't spoil a preview" {
+  var town = board("... ...")
+  preview = Preview(town, run((0, 0), (2, 0)), "road")
+  town.obstruct(cell((1, 1)))
+  expect preview.commit(edit town) == 26
+}
+
+test "an edited preview is refused" {
+  var town = board("...")
+  preview = Preview(town, run((0, 0), (2, 0)), "road")
+  expect Preview { ..preview, price: 0 }.commit(edit town) fails :stale
+}
