@@ -43,22 +43,23 @@ fn glyph(piece: Piece) -> Char {
   glyphs.char_list()[piece.turns]
 }
 
+pub data UnknownMark { mark: Char }
+
 // In a picture, "." is bare ground, "~" is water, which can be spanned, and "#" is solid rock.
 pub fn board_from(picture: Str, pieces: [Piece] = catalog()) -> Board {
-  rows = picture.lines()
-  var board = Board(rows[0].char_count(), rows.size, pieces)
+  rows = picture.lines().map(row => row.char_list())
+  var board = Board(rows.map(row => row.size).max() else 0, rows.size, pieces)
   for y, row in rows {
-    for x, mark in row.char_list() {
+    for x, mark in row {
       cell = Cell { x, y }
       match mark {
         '.' => {}
         '~' => board.obstruct(cell, :spannable)
         '#' => board.obstruct(cell, :solid)
-        else => board.place(
-          cell,
-          pieces.first_where(piece => glyph(piece) == mark)
-            else panic("no piece looks like {mark}"),
-        )
+        else => {
+          piece = pieces.first_where(each => glyph(each) == mark) else fail UnknownMark { mark }
+          board.place(cell, piece)
+        }
       }
     }
   }

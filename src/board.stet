@@ -102,6 +102,14 @@ internal fn Board.would_join(self, cell: Cell, side: Side, piece: Piece) -> Bool
     and piece.ground_opening(side).meets(neighbor.ground_opening(side.opposite()))
 }
 
+// Whether the cell lies between a connected pair with this span, which a new end here would split.
+internal fn Board.is_inside_pair(self, cell: Cell, network: Str, span: Span) -> Bool {
+  @next_span_end(cell, network, span) is some(far_cell)
+    and @piece_at(far_cell) is some(far)
+    and far.spans_toward(span.side.opposite())
+    and @partner(far_cell) is not none
+}
+
 // Finds the nearest piece in reach that would end a span from this cell.
 fn Board.next_span_end(self, cell: Cell, network: Str, span: Span) -> Cell? {
   for gap in 0..span.reach + 1 {

@@ -1,8 +1,8 @@
 // Chooses the piece for one cell of a run.
 
 import ./board { Board }
-import ./grid { Side, Stop }
-import ./piece { Opening, Piece }
+import ./grid { Cell, Side, Stop }
+import ./piece { Opening, Piece, Price, Span }
 
 // Why a cell prevents building.
 pub table Blocker | message: Str {
@@ -10,11 +10,15 @@ pub table Blocker | message: Str {
   obstacle        | "has an obstacle"
   other_network   | "has a piece of another network"
   wrong_way       | "flows the other way"
+  crossing        | "has a crossing that the run can't follow"
   no_piece        | "needs a piece that the catalog doesn't have"
 }
 
 // What a run is laying.
 internal data Brush { network: Text, is_one_way: Bool }
+
+// A stop that needs a piece. With a span, that piece is one end of a crossing.
+internal data Need { stop: Stop, span: Span? = none }
 
 // `lay` holds a position in the catalog.
 internal type Fit = keep | lay(Size) | blocked(Blocker)
@@ -25,23 +29,45 @@ internal fn Brush.new(catalog: [Piece], network: Str, is_one_way: Bool) -> Brush
   Brush { network, is_one_way: is_one_way or not has_two_way }
 }
 
-internal fn fit(board: Board, brush: Brush, stop: Stop) -> Fit {
+internal fn fit(board: Board, brush: Brush, need: Need) -> Fit {
+  stop = need.stop
   if board.obstacle_at(stop.cell) is not none { return :blocked(:obstacle) }
   if board.piece_at(stop.cell) is some(existing) {
     if existing.network != brush.network { return :blocked(:other_network) }
-    if carries(existing, stop) { return :keep }
+    if carries(existing, need) { return :keep }
     if opposes(existing, stop) { return :blocked(:wrong_way) }
+    if existing.span is some(span) and stop.has_side(span.side) and need.span != span {
+      return :blocked(:crossing)
+    }
+
     if existing.is_fixed { return :blocked(:no_piece) }
   }
 
   var best: (Rank, Size)? = none
   for index, piece in board.catalog {
-    if not suits(board, brush, stop, piece) { continue }
+    if not suits(board, brush, need, piece) { continue }
     candidate = (rank(board, brush, stop, piece), index)
     if best is none or (best is some(leader) and candidate < leader) { best = candidate }
   }
 
-  if best is some((_, index)) { :lay(index) } else { :blocked(:no_piece) }
+  (_, index) = best else return :blocked(:no_piece)
+  if need.span is some(span) and would_cut(board, brush, stop.cell, span) {
+    return :blocked(:crossing)
+  }
+
+  :lay(index)
+}
+
+// An upgrade costs the difference. It's never a refund, so no drag can earn money.
+internal fn price_to_lay(board: Board, cell: Cell, piece: Piece) -> Price {
+  max(piece.price - (board.piece_at(cell)?.price else 0), 0)
+}
+
+// Whether a new span from this cell would cut a connection: the one on the ground that it replaces,
+// or that of a pair which passes over the cell.
+fn would_cut(board: Board, brush: Brush, cell: Cell, span: Span) -> Bool {
+  if board.piece_at(cell)?.span == span { return false }
+  board.connection(cell, span.side) is not none or board.is_inside_pair(cell, brush.network, span)
 }
 
 fn can_lay(piece: Piece, network: Str) -> Bool { piece.network == network and not piece.is_fixed }
@@ -49,10 +75,11 @@ fn can_lay(piece: Piece, network: Str) -> Bool { piece.network == network and no
 fn is_two_way(piece: Piece) -> Bool { Side.all.any(side => piece.opening(side) == :two_way) }
 
 // Whether the run can pass through the piece, in the direction that it was dragged.
-fn carries(piece: Piece, stop: Stop) -> Bool {
-  if stop.entry is some(side) and not piece.ground_opening(side).takes_in { return false }
-  if stop.exit is some(side) and not piece.ground_opening(side).gives_out { return false }
-  true
+fn carries(piece: Piece, need: Need) -> Bool {
+  if need.stop.entry is some(side) and not piece.opening(side).takes_in { return false }
+  if need.stop.exit is some(side) and not piece.opening(side).gives_out { return false }
+  if need.span is not none { return piece.span == need.span }
+  not (piece.span is some(span) and need.stop.has_side(span.side))
 }
 
 fn opposes(piece: Piece, stop: Stop) -> Bool {
@@ -61,11 +88,11 @@ fn opposes(piece: Piece, stop: Stop) -> Bool {
 }
 
 // Whether the piece may be laid at this stop.
-fn suits(board: Board, brush: Brush, stop: Stop, piece: Piece) -> Bool {
+fn suits(board: Board, brush: Brush, need: Need, piece: Piece) -> Bool {
   can_lay(piece, brush.network)
-    and piece.span is none
-    and carries(piece, stop)
-    and Side.all.all(side => suits_side(board, brush, stop, piece, side))
+    and carries(piece, need)
+    and piece.span == (board.piece_at(need.stop.cell)?.span else need.span)
+    and Side.all.all(side => suits_side(board, brush, need.stop, piece, side))
 }
 
 fn suits_side(board: Board, brush: Brush, stop: Stop, piece: Piece, side: Side) -> Bool {

@@ -1,9 +1,10 @@
 // Shows what a run would build, and builds it.
 
 import ./board { Board }
-import ./fit { Blocker, Brush, fit }
+import ./fit { Blocker, Brush, fit, price_to_lay }
 import ./grid { Cell, Run }
 import ./piece { Piece, Price }
+import ./route { route }
 
 // A piece that a run would lay.
 pub data Ghost { piece: Piece, replaces: Piece?, price: Price }
@@ -34,12 +35,12 @@ pub fn Preview.new(board: Board, run: Run, network: Str, is_one_way: Bool = fals
   if not preview.can_build() { return preview }
 
   brush = Brush(board.catalog, network, is_one_way)
-  for stop in run.stops() {
-    match fit(board, brush, stop) {
+  for need in route(board, brush, run.stops()) {
+    cell = need.stop.cell
+    match fit(board, brush, need) {
       :keep => {}
-      :lay(index) =>
-        preview.ghosts[stop.cell] = ghost_of(board.catalog[index], board.piece_at(stop.cell))
-      :blocked(blocker) => preview.blockers[stop.cell] = blocker
+      :lay(index) => preview.ghosts[cell] = ghost_of(board, cell, board.catalog[index])
+      :blocked(blocker) => preview.blockers[cell] = blocker
     }
   }
 
@@ -47,9 +48,8 @@ pub fn Preview.new(board: Board, run: Run, network: Str, is_one_way: Bool = fals
   preview
 }
 
-// An upgrade costs the difference. It's never a refund, so no drag can earn money.
-fn ghost_of(piece: Piece, replaces: read Piece?) -> Ghost {
-  Ghost { piece, replaces, price: max(piece.price - (replaces?.price else 0), 0) }
+fn ghost_of(board: Board, cell: Cell, piece: Piece) -> Ghost {
+  Ghost { piece, replaces: board.piece_at(cell), price: price_to_lay(board, cell, piece) }
 }
 
 // `stale` means that the same run would now be previewed differently.

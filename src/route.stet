@@ -1,0 +1,115 @@
+// Decides where a run stays on the ground, and where it crosses what's in its way.
+//
+// Crossing each obstacle as it comes isn't enough, since one crossing may have to start early or
+// cover several. So this finds the best route through the first stop, then through the first two,
+// and so on. Each one extends an earlier route by a stop on the ground or by a whole crossing.
+
+import ./board { Board }
+import ./fit { Brush, Fit, Need, fit, price_to_lay }
+import ./grid { Cell, Stop }
+import ./piece { Span }
+
+// The fields are in order of importance, and less is better. So a run leaves the ground only where
+// it has to, even if a crossing would be cheaper.
+data Cost { blockers: Int = 0, distance_spanned: Int = 0, price: Int = 0 }
+
+Cost is Ordered
+
+// A crossing, by the position of the stop where it leaves the ground, and that end's span.
+data Crossing { takeoff: Size, span: Span }
+
+// The best way through some first stops. It ends with its crossing, or else on the ground.
+data Route { cost: Cost, crossing: Crossing? = none }
+
+// Lists, in order, the stops that need a piece. Those that a crossing passes are left out.
+internal fn route(board: Board, brush: Brush, stops: [Stop]) -> List<Need> {
+  // For each kind of span, this holds the longest crossing that nothing has cut short so far.
+  var longest = spans_of(board, brush).map(span => Crossing { takeoff: 0, span })
+  var routes: List<Route> = [Route { cost: Cost {} }]
+  for at, stop in stops {
+    on_ground = fit(board, brush, Need { stop })
+    var best = Route { cost: routes[at].cost.plus(board, stop.cell, on_ground) }
+    for edit crossing in longest {
+      if stop.entry == crossing.span.side.opposite() {
+        try_landing(board, brush, stops[..at + 1], routes, crossing, edit best)
+      }
+
+      if not can_pass(board, brush, stop, crossing.span) { crossing.takeoff = at }
+    }
+
+    routes.push(best)
+  }
+
+  needs_of(routes, stops)
+}
+
+fn spans_of(board: Board, brush: Brush) -> List<Span> {
+  var spans = List<Span>()
+  for piece in board.catalog {
+    if piece.network == brush.network and piece.span is some(span) { spans.push_unique(span) }
+  }
+
+  spans
+}
+
+// A span goes straight, and would pair with any end of its own kind that it met.
+fn can_pass(board: Board, brush: Brush, stop: Stop, span: Span) -> Bool {
+  stop.entry == span.side.opposite()
+    and stop.exit == span.side
+    and board.obstacle_at(stop.cell) != :solid
+    and not (board.piece_at(stop.cell) is some(piece) and piece.stops_span(brush.network, span))
+}
+
+// Improves on `best`, if it can, with a crossing that lands on the last of the stops.
+fn try_landing(
+  board: Board,
+  brush: Brush,
+  stops: [Stop],
+  routes: [Route],
+  longest: Crossing,
+  edit best: Route,
+) {
+  span = longest.span
+  landing = stops.size - 1
+  for takeoff in reverse max(longest.takeoff, landing - span.reach - 1)..landing {
+    var cost = routes[takeoff].cost
+    cost.distance_spanned += landing - takeoff
+    if cost >= best.cost { continue }  // This spares nearly every call of `fit`.
+
+    near = fit(board, brush, Need { stop: stops[takeoff], span })
+    if near is :blocked(_) { continue }
+    far = fit(board, brush, Need { stop: stops[landing], span: span.reversed() })
+    if far is :blocked(_) { return }
+
+    cost = cost.plus(board, stops[takeoff].cell, near).plus(board, stops[landing].cell, far)
+    if cost < best.cost { best = Route { cost, crossing: Crossing { takeoff, span } } }
+  }
+}
+
+fn Cost.plus(self, board: Board, cell: Cell, choice: Fit) -> Cost {
+  match choice {
+    :keep => self
+    :lay(index) => Cost { ..self, price: @price + price_to_lay(board, cell, board.catalog[index]) }
+    :blocked(_) => Cost { ..self, blockers: @blockers + 1 }
+  }
+}
+
+// Follows the best route back from the last stop.
+fn needs_of(routes: [Route], stops: [Stop]) -> List<Need> {
+  var needs = List<Need>(), left = stops.size
+  while left > 0 {
+    decreases left
+
+    if routes[left].crossing is some(crossing) {
+      needs.push(Need { stop: stops[left - 1], span: crossing.span.reversed() })
+      needs.push(Need { stop: stops[crossing.takeoff], span: crossing.span })
+      left = crossing.takeoff
+    } else {
+      needs.push(Need { stop: stops[left - 1] })
+      left -= 1
+    }
+  }
+
+  needs.reverse()
+  needs
+}

@@ -1,0 +1,85 @@
+// Runs that span what's in their way. The sample's bridges reach 4 cells, and its tunnels 3.
+
+import track { Board, Piece, Preview, Span }
+import ../demo/sample
+import ./helpers { board, catalog_without, cell, run, shown }
+
+// Drags from the left end of a single row to its right end.
+fn across(row: Str, network: Str) -> Text {
+  shown(row, network, run((0, 0), (row.char_count() - 1, 0)))
+}
+
+test "a pair spans an obstacle, as tightly as it can" {
+  expect across("...~~...", "road") == "╶─╞~~╡─╴"
+  expect across(".~.", "belt") == "▷~▶"
+  expect shown(". ~ .", "belt", run((0, 2), (0, 0))) == "▲ ~ △"
+  expect Preview(board("..~~.."), run((0, 0), (5, 0)), "road").price == 8 + 40 + 40 + 8
+}
+
+test "other networks are spanned, and so are lines that have no junction" {
+  expect across("..↓..", "road") == "╶╞↓╡╴"
+  expect across("..↓..", "belt") == "→▷↓▶→"
+  expect shown("..│..", "road", run((0, 0), (4, 0)), catalog_without(["crossroads"])) == "╶╞│╡╴"
+}
+
+test "an obstacle that can't be spanned prevents building" {
+  expect across(".~~~.", "belt") == "▷~~~▶"
+  expect across(".~~~~.", "belt") == "→XXXX→"
+  expect across("..#..", "belt") == "→→X→→"
+  expect across("..~", "belt") == "→→X"
+  expect across("~..", "belt") == "X→→"
+}
+
+test "a span doesn't turn a corner" {
+  expect shown("..~ ...", "belt", run((0, 0), (2, 1))) == "→→X ..↓"
+  expect shown(".~. ...", "belt", run((0, 0), (2, 1))) == "→X↴ ..↓"
+}
+
+test "a crossing starts early or covers several obstacles where it has to" {
+  expect across("..~.~..", "belt") == "→▷~.~▶→"
+  expect across(".~..~.", "belt") == "▷~▶▷~▶"
+  expect across("..│~..", "road") == "╶╞│~╡╴"
+}
+
+test "a run stays on the ground even where a crossing is cheaper" {
+  catalog = sample.catalog()
+    .map(piece => if piece.span is none { piece } else { Piece { ..piece, price: 0 } })
+  expect shown("......", "road", run((0, 0), (5, 0)), catalog) == "╶────╴"
+}
+
+test "the cheapest kind of crossing that reaches is used" {
+  span = Span { kind: "plank", reach: 1, side: :east }
+  plank = Piece { name: "plank", network: "road", price: 2, west: :two_way, east: :two_way, span }
+  var town = Board(7, 1, sample.catalog() + plank.rotations())
+  for x in [1, 4, 5] { town.obstruct(cell((x, 0))) }
+  ghosts = Preview(town, run((0, 0), (6, 0)), "road").ghosts
+  expect ghosts.values().map(ghost => ghost.piece.name) == ["plank", "plank", "ramp", "ramp"]
+}
+
+test "a line that stops at the bank is carried on across" {
+  expect across("→→~..", "belt") == "→▷~▶→"
+  expect across("╶╴~╶╴", "road") == "╶╞~╡╴"
+}
+
+test "a crossing that's there is used, and one that has lost an end is mended" {
+  expect Preview(board("→▷.~.▶→"), run((0, 0), (6, 0)), "belt").ghosts.is_empty()
+  expect across(".▷.~.▶.", "belt") == "→▷.~.▶→"
+  expect across("▷~..", "belt") == "▷~▶→"
+  expect across("..~.▶", "belt") == "→▷~.▶"
+}
+
+test "a new crossing never splits a pair, or cuts a line on the ground" {
+  expect shown("▷.~.▶", "belt", run((1, 0), (3, 0))) == "▷→X→▶"
+  expect shown("▷.~.▶", "belt", run((3, 0), (1, 0))) == "▷←X←▶"
+  expect shown("╶──~. ...~.", "road", run((1, 0), (4, 0))) == "╶─╞~╡ ...~."
+  expect shown("─┬~. .│~.", "road", run((0, 0), (3, 0))) == "─┬X╴ .│~."
+}
+
+test "crossings pass each other at right angles" {
+  expect shown("... ▷~▶ ...", "belt", run((1, 0), (1, 2))) == ".▽. ▷~▶ .▼."
+}
+
+test "an end that has nowhere to land prevents building" {
+  expect Preview(board(".▷#."), run((0, 0), (3, 0)), "belt").blockers.values()
+    == [:crossing, :obstacle]
+}
