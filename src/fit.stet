@@ -43,9 +43,10 @@ internal fn fit(board: Board, brush: Brush, need: Need) -> Fit {
     if existing.is_fixed { return :blocked(:no_piece) }
   }
 
+  tip = loose_tip(board, stop)
   var best: (Rank, Size)? = none
   for index, piece in board.catalog {
-    if not suits(board, brush, need, piece) { continue }
+    if not suits(board, brush, need, tip, piece) { continue }
     candidate = (rank(board, brush, stop, piece), index)
     if best is none or (best is some(leader) and candidate < leader) { best = candidate }
   }
@@ -88,16 +89,23 @@ fn opposes(piece: Piece, stop: Stop) -> Bool {
 }
 
 // Whether the piece may be laid at this stop.
-fn suits(board: Board, brush: Brush, need: Need, piece: Piece) -> Bool {
+fn suits(board: Board, brush: Brush, need: Need, tip: Side?, piece: Piece) -> Bool {
   can_lay(piece, brush.network)
     and carries(piece, need)
     and piece.span == (board.piece_at(need.stop.cell)?.span else need.span)
-    and Side.all.all(side => suits_side(board, brush, need.stop, piece, side))
+    and Side.all.all(side => suits_side(board, brush, need.stop, tip, piece, side))
 }
 
-fn suits_side(board: Board, brush: Brush, stop: Stop, piece: Piece, side: Side) -> Bool {
+fn suits_side(
+  board: Board,
+  brush: Brush,
+  stop: Stop,
+  tip: Side?,
+  piece: Piece,
+  side: Side,
+) -> Bool {
   opening = piece.opening(side)
-  if opening_before(board, stop, side) is some(before) { return opening == before }
+  if side != tip and opening_before(board, stop, side) is some(before) { return opening == before }
   if stop.has_side(side) { return brush.is_one_way or opening == :two_way }
 
   // A spare opening mustn't join a line that the player only dragged past.
@@ -108,6 +116,22 @@ fn suits_side(board: Board, brush: Brush, stop: Stop, piece: Piece, side: Side) 
 fn opening_before(board: Board, stop: Stop, side: Side) -> Opening? {
   opening = (try board.piece_at(stop.cell)).opening(side)
   if opening == :closed { none } else { opening }
+}
+
+// A run that starts or ends on the tip of a line bends it, and doesn't make a junction with a loose
+// arm. This returns the side of the opening that may move to the run, if just one could.
+fn loose_tip(board: Board, stop: Stop) -> Side? {
+  piece = try board.piece_at(stop.cell)
+  if not stop.is_end() or piece.span is not none { return none }
+  if Side.all.count(side => piece.opening(side) != :closed) != 2 { return none }
+
+  loose = Side.all.filter(side => {
+    opening = piece.opening(side)
+    could_serve = if stop.entry is none { opening.gives_out } else { opening.takes_in }
+    could_serve and board.connection(stop.cell, side) is none
+  })
+
+  if loose is [side] { side } else { none }
 }
 
 // Whether the run starts or ends here on bare ground, where it may join open ends that face it.

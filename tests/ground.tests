@@ -88,3 +88,17 @@ test "a network with both kinds of piece is one-way only when asked" {
   expect Preview(empty, run((0, 0), (2, 0)), "road", is_one_way: true).ghosts[middle].piece
     == street
 }
+
+test "a run from the loose tip of a line bends it" {
+  expect shown("╶─ ..", "road", run((1, 0), (1, 1))) == "╶┐ .╵"
+  expect shown("→→ ..", "belt", run((1, 0), (1, 1))) == "→↴ .↓"
+  expect shown("→→ ..", "belt", run((0, 1), (0, 0))) == "↱→ ↑."
+  expect shown("→ .", "belt", run((0, 0), (0, 1))) == "↴ ↓"
+}
+
+test "only a tip that the run carries on from is bent" {
+  expect shown("╶─╴ ...", "road", run((1, 0), (1, 1))) == "╶┬╴ .╵."
+  expect shown("─ .", "road", run((0, 0), (0, 1))) == "┬ ╵"
+  expect shown("→→ ..", "belt", run((1, 1), (1, 0))) == "→⇉ .↑"
+  expect shown(".. ╶─ ..", "road", run((1, 0), (1, 2))) == ".╷ ╶┼ .╵"
+}
