@@ -23,6 +23,12 @@ pub fn Cell.toward(self, side: Side, distance: Int = 1) -> Cell {
   Cell { x: @x + side.dx * distance, y: @y + side.dy * distance }
 }
 
+// Whether the cell lies strictly between two others, in their row or column.
+internal fn Cell.is_between(self, a: Cell, b: Cell) -> Bool {
+  (a.y == @y == b.y and min(a.x, b.x) < @x < max(a.x, b.x))
+    or (a.x == @x == b.x and min(a.y, b.y) < @y < max(a.y, b.y))
+}
+
 pub type Bend = horizontal_first | vertical_first
 
 // A line of cells with at most one corner. One-way pieces flow from its start to its end.

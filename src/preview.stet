@@ -5,6 +5,7 @@ import ./fit { Blocker, Brush, fit, price_to_lay }
 import ./grid { Cell, Run }
 import ./piece { Piece, Price }
 import ./route { route }
+import ./trim { trim }
 
 // A piece that a run would lay.
 pub data Ghost { piece: Piece, replaces: Piece?, price: Price }
@@ -35,7 +36,7 @@ pub fn Preview.new(board: Board, run: Run, network: Str, is_one_way: Bool = fals
   if not preview.can_build() { return preview }
 
   brush = Brush(board.catalog, network, is_one_way)
-  for need in route(board, brush, run.stops()) {
+  for need in route(board, brush, trim(board, network, run).stops()) {
     cell = need.stop.cell
     match fit(board, brush, need) {
       :keep => {}

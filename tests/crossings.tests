@@ -83,3 +83,11 @@ test "an end that has nowhere to land prevents building" {
   expect Preview(board(".▷#."), run((0, 0), (3, 0)), "belt").blockers.values()
     == [:crossing, :obstacle]
 }
+
+test "a drag that starts or stops partway along a crossing finds that part complete" {
+  preview =
+    Preview(board("╶╞.~.╡╴"), each(run((0, 0), (each(2, 3, 4), 0)), run((3, 0), (6, 0))), "road")
+  expect preview.can_build() and preview.ghosts.is_empty()
+  expect shown("▷.~▶..", "belt", run((1, 0), (5, 0))) == "▷.~▶→→"
+  expect shown("▷.~▶..", "belt", run((2, 0), (0, 0))) == "X←X▶.."
+}

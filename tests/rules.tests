@@ -44,16 +44,38 @@ fn span_toward(piece: Piece, side: Side) -> Span? {
   if piece.span?.side == side { piece.span } else { none }
 }
 
-// Whether links lead along the run from its start to its end.
-fn is_complete(board: Board, run: Run) -> Bool {
+// Lists the cells that a link covers, in order.
+fn Link.cells(self) -> List<Cell> {
+  Run { start: @from, end: @to }.stops().map(stop => stop.cell)
+}
+
+// Whether the network's links lead along the run from its start to its end. If the start or the end
+// has no piece of the network, it may lie partway along a link.
+fn is_complete(board: Board, network: Str, run: Run) -> Bool {
   cells = run.stops().map(stop => stop.cell)
-  all_links = links(board)
-  var reached: List<Cell> = [run.start]
-  for to in cells {
-    if reached.any(from => all_links.has(Link { from, to })) { reached.push(to) }
+  paths = links(board).filter(link => is_laid(board, network, link.from)).map(link => link.cells())
+  var reached = List<Size>()
+  for at, cell in cells {
+    is_reached = if at == 0 {
+      is_laid(board, network, cell)
+    } else {
+      reached.any(from => paths.has(cells[from..=at]))
+        or (not is_laid(board, network, run.start)
+          and paths.any(path => path.last_items(at + 1) == cells[..=at]))
+    }
+
+    if is_reached { reached.push(at) }
   }
 
-  board.piece_at(run.start) is not none and reached.has(run.end)
+  reached.has(cells.size - 1)
+    or (not is_laid(board, network, run.end)
+      and reached.any(
+        from => paths.any(path => path.first_items(cells.size - from) == cells[from..])
+      ))
+}
+
+fn is_laid(board: Board, network: Str, cell: Cell) -> Bool {
+  board.piece_at(cell)?.network == network
 }
 
 fn pick<T: Copy + Owned>(edit rng: random.Rng, items: [T]) -> T { items[rng.below(items.size)] }
@@ -104,7 +126,7 @@ fn disturb(edit rng: random.Rng, edit board: Board) {
 fn check_drag(edit board: Board, run: Run, network: Str, is_one_way: Bool) {
   before = copy board
   preview = Preview(board, run, network, is_one_way)
-  if is_complete(before, run) and before.piece_at(run.start)?.network == network {
+  if is_complete(before, network, run) {
     expect preview.can_build() and preview.ghosts.is_empty() and preview.price == 0
   }
 
@@ -116,11 +138,17 @@ fn check_drag(edit board: Board, run: Run, network: Str, is_one_way: Bool) {
 
   expect preview.commit(edit board) == preview.price
   expect links(board).has_all(links(before))
-  expect is_complete(board, run)
+  expect is_complete(board, network, run)
   check_matches(preview, before, board)
 
-  again = Preview(board, run, network, is_one_way)
-  expect again.can_build() and again.ghosts.is_empty() and again.price == 0
+  // The whole run is now complete, and so is nearly any part of it.
+  for stop in run.stops() {
+    for part in [Run { ..run, end: stop.cell }, Run { ..run, start: stop.cell }] {
+      if part != run and not is_complete(board, network, part) { continue }
+      again = Preview(board, part, network, is_one_way)
+      expect again.can_build() and again.ghosts.is_empty() and again.price == 0
+    }
+  }
 }
 
 fn check_matches(preview: Preview, before: Board, after: Board) {
