@@ -1,0 +1,64 @@
+import ../demo/sample
+import ./grid { Run }
+import ./piece { Piece }
+
+// Tries every way of dividing a row into stops on the ground and eastward crossings.
+fn least_cost(board: Board, brush: Brush, stops: [Stop]) -> (Int, Int, Int) {
+  if stops.is_empty() { return (0, 0, 0) }
+  var choices: List<List<Need>> = [[Need { stop: stops[0] }]]
+  for landing in 1..stops.size {
+    for span in board.catalog.filter_map(piece => piece.span) {
+      is_clear = stops[1..landing].all(stop => {
+        other = board.piece_at(stop.cell)?.span
+        board.obstacle_at(stop.cell) != :solid and other != span and other != span.reversed()
+      })
+
+      ends = [Need { stop: stops[0], span }, Need { stop: stops[landing], span: span.reversed() }]
+      if span.side == :east
+          and landing - 1 <= span.reach
+          and is_clear
+          and total(board, brush, ends).0 == 0 {
+        choices.push_unique(ends)
+      }
+    }
+  }
+
+  costs = choices.map(needs => {
+    first = total(board, brush, needs)
+    rest = least_cost(board, brush, stops[first.1 + 1..])
+    (first.0 + rest.0, first.1 + rest.1, first.2 + rest.2)
+  })
+
+  costs.sorted()[0]
+}
+
+// Adds up the blockers, the distance spanned and the price.
+fn total(board: Board, brush: Brush, needs: [Need]) -> (Int, Int, Int) {
+  var blockers = 0, spanned = 0, price = 0
+  for need in needs {
+    if need.span is some(span) { spanned -= span.side.dx * need.stop.cell.x }
+    match fit(board, brush, need) {
+      :keep => {}
+      :lay(index) => price += price_to_lay(board, need.stop.cell, board.catalog[index])
+      :blocked(_) => blockers += 1
+    }
+  }
+
+  (blockers, spanned, price)
+}
+
+const marks = "......~~~#│─→↓╞╡▷▶"
+
+test "no other route is better" (picks: [u8; 9], is_road: Bool) {
+  var picture = ""
+  for pick in picks {
+    picture.push_char(marks.char_list()[Int(pick) % marks.char_count()])
+  }
+
+  span = Span { kind: "plank", reach: 1, side: :east }
+  plank = Piece { name: "ramp", network: "road", price: 2, west: :two_way, east: :two_way, span }
+  board = sample.board_from(picture, sample.catalog() + plank.rotations())
+  brush = Brush(board.catalog, if is_road { "road" } else { "belt" }, false)
+  stops = Run { start: Cell { x: 0, y: 0 }, end: Cell { x: 8, y: 0 } }.stops()
+  expect total(board, brush, route(board, brush, stops)) == least_cost(board, brush, stops)
+}
