@@ -1,0 +1,38 @@
+// Times the longest drag on a large, crowded board.
+
+import track { Board, Cell, Piece, Preview, Run, Span }
+import ../demo/sample
+
+const side = 4096
+
+// Every eighth row and column is a river, and about a million cells hold belts.
+fn crowded_board(reach: Size) -> Board {
+  catalog = sample.catalog()
+    .map(piece => Piece { ..piece, span: piece.span.map(span => Span { ..span, reach }) })
+  belt = catalog.first_where(piece => piece.name == "belt") else panic("the sample has belts")
+  var board = Board(side, side, catalog)
+  for at in 4..side by 8 {
+    board.obstruct(Cell { x: at, y: 0 })
+    board.obstruct(Cell { x: side - 1, y: at })
+  }
+
+  for y in 1..=256 {
+    for x in 0..side - 1 { board.place(Cell { x, y }, belt) }
+  }
+
+  board
+}
+
+fn main() {
+  run = Run { start: Cell { x: 0, y: 0 }, end: Cell { x: side - 1, y: side - 1 } }
+  for reach in [4, 64, side] {
+    var board = crowded_board(reach)
+    started = Clock.monotonic()
+    preview = Preview(board, run, "road")
+    previewed = Clock.monotonic()
+    _ = preview.commit(edit board)
+    Console.print(
+      "reach {reach}: {preview.ghosts.size} ghosts, previewed in {previewed - started}, committed in {Clock.monotonic() - previewed}"
+    )
+  }
+}
