@@ -1,5 +1,6 @@
 // The grid and what stands on it, and which of its pieces are connected.
 
+import ./connections { distance, ends_span, is_clear, is_connected }
 import ./grid { Cell, Side }
 import ./piece { Piece, Span }
 
@@ -76,6 +77,8 @@ pub fn Board.clear(edit self, cell: Cell) { _ = @tiles.swap_remove(cell) }
 // Returns the cell that the piece here is connected to through this side, whichever way it flows.
 // That's its neighbor, or the other end of its span.
 pub fn Board.connection(self, cell: Cell, side: Side) -> Cell? {
+  claim every to: Cell { (result == to) == is_connected(self, cell, side, to) }
+
   piece = try @piece_at(cell)
   if piece.spans_toward(side) { return @partner(cell) }
   if @would_join(cell, side, piece) { cell.toward(side) } else { none }
@@ -83,6 +86,12 @@ pub fn Board.connection(self, cell: Cell, side: Side) -> Cell? {
 
 // Returns the other end of a crossing, if this cell holds one end of a connected pair.
 pub fn Board.partner(self, cell: Cell) -> Cell? {
+  claim if @piece_at(cell)?.span is some(span) {
+    every to: Cell { (result == to) == is_connected(self, cell, span.side, to) }
+  } else {
+    result is none
+  }
+
   piece = try @piece_at(cell)
   span = try piece.span
   far_cell = try @next_span_end(cell, piece.network, span)
@@ -112,7 +121,17 @@ internal fn Board.is_inside_pair(self, cell: Cell, network: Str, span: Span) -> 
 
 // Finds the nearest piece in reach that would end a span from this cell.
 fn Board.next_span_end(self, cell: Cell, network: Str, span: Span) -> Cell? {
+  claim if result is some(far) {
+    ends_span(self, far, network, span)
+      and 1 <= distance(cell, span.side, far) <= span.reach + 1
+      and is_clear(self, cell, network, span, distance(cell, span.side, far))
+  } else {
+    if @has(cell) { is_clear(self, cell, network, span, span.reach + 2) }
+  }
+
   for gap in 0..span.reach + 1 {
+    invariant is_clear(self, cell, network, span, gap + 1)
+
     far_cell = cell.toward(span.side, gap + 1)
     if not @has(far_cell) { return none }
     if @piece_at(far_cell) is some(far) and far.stops_span(network, span) { return far_cell }
