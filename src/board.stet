@@ -1,6 +1,6 @@
 // The grid and what stands on it, and which of its pieces are connected.
 
-import ./connections { distance, ends_span, is_clear, is_connected }
+import ./connections { distance, ends_span, is_clear, is_connected, is_outside_pairs }
 import ./grid { Cell, Side }
 import ./piece { Piece, Span }
 
@@ -61,6 +61,16 @@ pub fn Board.occupied_cells(self) -> List<Cell> { @tiles.keys() }
 // Puts a piece down for free, in place of whatever was there, as when a level is loaded. Unlike a
 // run, this can break connections.
 pub fn Board.place(edit self, cell: Cell, piece: Piece) fails PlaceError {
+  claim succeeds == (@has(cell) and @catalog.has(piece))
+  claim if fails { identical(self, old self) }
+  claim @width == old @width and @height == old @height and @catalog == old @catalog
+  claim if succeeds { @piece_at(cell) == piece and @obstacle_at(cell) is none }
+  claim every other: Cell {
+    other == cell
+      or (@piece_at(other) == (old self).piece_at(other)
+        and @obstacle_at(other) == (old self).obstacle_at(other))
+  }
+
   if not @has(cell) { fail :off_board }
   index = @catalog.find(piece) else fail :not_in_catalog
   @tiles[cell] = :piece(index)
@@ -113,6 +123,8 @@ internal fn Board.would_join(self, cell: Cell, side: Side, piece: Piece) -> Bool
 
 // Whether the cell lies between a connected pair with this span, which a new end here would split.
 internal fn Board.is_inside_pair(self, cell: Cell, network: Str, span: Span) -> Bool {
+  claim if not result { is_outside_pairs(self, cell, network, span) }
+
   @next_span_end(cell, network, span) is some(far_cell)
     and @piece_at(far_cell) is some(far)
     and far.spans_toward(span.side.opposite())

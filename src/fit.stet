@@ -1,6 +1,7 @@
 // Chooses the piece for one cell of a run.
 
 import ./board { Board }
+import ./connections { is_harmless }
 import ./grid { Cell, Side, Stop }
 import ./piece { Opening, Piece, Price, Span }
 
@@ -30,6 +31,12 @@ internal fn Brush.new(catalog: [Piece], network: Str, is_one_way: Bool) -> Brush
 }
 
 internal fn fit(board: Board, brush: Brush, need: Need) -> Fit {
+  claim if result is :lay(index) {
+    board.catalog.get(index) is some(piece)
+      and can_lay(piece, brush.network)
+      and is_harmless(board, need.stop.cell, piece)
+  }
+
   stop = need.stop
   if board.obstacle_at(stop.cell) is not none { return :blocked(:obstacle) }
   if board.piece_at(stop.cell) is some(existing) {
@@ -46,6 +53,10 @@ internal fn fit(board: Board, brush: Brush, need: Need) -> Fit {
   tip = loose_tip(board, stop)
   var best: (Rank, Size)? = none
   for index, piece in board.catalog {
+    invariant if best is some((_, chosen)) {
+      chosen < board.catalog.size and suits(board, brush, need, tip, board.catalog[chosen])
+    }
+
     if not suits(board, brush, need, tip, piece) { continue }
     candidate = (rank(board, brush, stop, piece), index)
     if best is none or (best is some(leader) and candidate < leader) { best = candidate }
@@ -121,6 +132,8 @@ fn opening_before(board: Board, stop: Stop, side: Side) -> Opening? {
 // A run that starts or ends on the tip of a line bends it, and doesn't make a junction with a loose
 // arm. This returns the side of the opening that may move to the run, if just one could.
 fn loose_tip(board: Board, stop: Stop) -> Side? {
+  claim if result is some(side) { board.connection(stop.cell, side) is none }
+
   piece = try board.piece_at(stop.cell)
   if not stop.is_end() or piece.span is not none { return none }
   if Side.all.count(side => piece.opening(side) != :closed) != 2 { return none }

@@ -1,6 +1,7 @@
 // Shows what a run would build, and builds it.
 
 import ./board { Board }
+import ./connections { harmless_changes_keep_connections, is_harmless, keeps_connections }
 import ./fit { Blocker, Brush, fit, price_to_lay }
 import ./grid { Cell, Run }
 import ./piece { Piece, Price }
@@ -28,6 +29,9 @@ pub fn Preview.can_build(self) -> Bool { @blockers.is_empty() }
 // Works out what laying the run would do. `is_one_way` matters only in a network that has both
 // one-way and two-way pieces.
 pub fn Preview.new(board: Board, run: Run, network: Str, is_one_way: Bool = false) -> Preview {
+  claim result.price == result.ghosts.values().sum(ghost => ghost.price)
+  claim every cell, ghost in result.ghosts { is_sound(board, network, cell, ghost) }
+
   var preview = Preview { run, network, is_one_way }
   for cell in [run.start, run.end] {
     if not board.has(cell) { preview.blockers[cell] = :off_board }
@@ -37,6 +41,9 @@ pub fn Preview.new(board: Board, run: Run, network: Str, is_one_way: Bool = fals
 
   brush = Brush(board.catalog, network, is_one_way)
   for need in route(board, brush, trim(board, network, run).stops()) {
+    invariant preview.price == 0
+    invariant every cell, ghost in preview.ghosts { is_sound(board, network, cell, ghost) }
+
     cell = need.stop.cell
     match fit(board, brush, need) {
       :keep => {}
@@ -47,6 +54,15 @@ pub fn Preview.new(board: Board, run: Run, network: Str, is_one_way: Bool = fals
 
   for _, ghost in preview.ghosts { preview.price += ghost.price }
   preview
+}
+
+spec fn is_sound(board: Board, network: Str, cell: Cell, ghost: Ghost) -> Bool {
+  board.catalog.has(ghost.piece)
+    and ghost.piece.network == network
+    and not ghost.piece.is_fixed
+    and is_harmless(board, cell, ghost.piece)
+    and ghost.replaces == board.piece_at(cell)
+    and ghost.price == max(ghost.piece.price - (ghost.replaces?.price else 0), 0)
 }
 
 fn ghost_of(board: Board, cell: Cell, piece: Piece) -> Ghost {
@@ -67,6 +83,28 @@ CommitError is Shown {
 
 // Lays the ghosts, and returns the price to charge. If it fails, nothing has changed.
 pub fn Preview.commit(self, edit board: Board) -> Int fails CommitError {
+  // No connection is broken, or changes its flow.
+  claim keeps_connections(old board, board)
+
+  // The board gets exactly the ghosts, and the price is the one that was shown.
+  claim if succeeds {
+    result == @price and @can_build() and every cell: Cell {
+      board.piece_at(cell) == (@ghosts.get(cell)?.piece else (old board).piece_at(cell))
+        and board.obstacle_at(cell) == (old board).obstacle_at(cell)
+    }
+  }
+
+  // Each piece is from the catalog, and replaces nothing but a piece of its own network.
+  claim if succeeds {
+    every cell, ghost in @ghosts { is_sound(old board, @network, cell, ghost) }
+  }
+
+  claim board.catalog == (old board).catalog
+
+  // An up-to-date preview with no blockers is always built, and a refusal changes nothing.
+  claim succeeds == (@can_build() and Preview(old board, @run, @network, @is_one_way) == self)
+  claim if fails { identical(board, old board) }
+
   // The run is planned again, so that no preview is trusted: it may be old, edited or another
   // board's. A change elsewhere on the board doesn't spoil it.
   current = Preview(board, @run, @network, @is_one_way)
@@ -74,8 +112,20 @@ pub fn Preview.commit(self, edit board: Board) -> Int fails CommitError {
   if not current.can_build() { fail :blocked }
 
   for cell, ghost in current.ghosts {
+    invariant board.catalog == (old board).catalog
+    invariant every other: Cell {
+      board.obstacle_at(other) == (old board).obstacle_at(other)
+        and board.piece_at(other)
+          == if current.ghosts.get(other) is some(laid) and not _rest.has(other) {
+            some(laid.piece)
+          } else {
+            (old board).piece_at(other)
+          }
+    }
+
     board.place(cell, ghost.piece) catch _ { panic("a ghost is a catalog piece, on the board") }
   }
 
+  proof harmless_changes_keep_connections(old board, board)
   current.price
 }
