@@ -1,7 +1,7 @@
 // Says what a connection is, and which changes leave every one intact. This is only used by claims.
 
 import ./board { Board }
-import ./grid { Cell, Side }
+import ./grid { Cell, Side, Stop }
 import ./piece { Piece, Span }
 
 // How many cells lie from `from` to `to` in this direction. It's less than 1 if `to` isn't that
@@ -40,6 +40,14 @@ pub spec fn is_clear(board: Board, from: Cell, network: Str, span: Span, length:
 
 pub spec fn ends_span(board: Board, cell: Cell, network: Str, span: Span) -> Bool {
   board.piece_at(cell) is some(piece) and piece.stops_span(network, span)
+}
+
+// Whether a piece of the network is already there, and lets the run in and out on the ground.
+pub spec fn is_laid(board: Board, network: Str, stop: Stop) -> Bool {
+  board.piece_at(stop.cell) is some(piece)
+    and piece.network == network
+    and (if stop.entry is some(side) { piece.ground_opening(side).takes_in })
+    and (if stop.exit is some(side) { piece.ground_opening(side).gives_out })
 }
 
 // Whether no connected pair of this kind has the cell between its ends.

@@ -1,7 +1,7 @@
 // Chooses the piece for one cell of a run.
 
 import ./board { Board }
-import ./connections { is_harmless }
+import ./connections { is_harmless, is_laid }
 import ./grid { Cell, Side, Stop }
 import ./piece { Opening, Piece, Price, Span }
 
@@ -36,6 +36,8 @@ internal fn fit(board: Board, brush: Brush, need: Need) -> Fit {
       and can_lay(piece, brush.network)
       and is_harmless(board, need.stop.cell, piece)
   }
+
+  claim if need.span is none and is_laid(board, brush.network, need.stop) { result is :keep }
 
   stop = need.stop
   if board.obstacle_at(stop.cell) is not none { return :blocked(:obstacle) }

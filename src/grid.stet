@@ -44,8 +44,13 @@ internal fn Stop.is_end(self) -> Bool { @entry is none or @exit is none }
 
 // Lists the run's cells in order.
 pub fn Run.stops(self) -> List<Stop> {
+  claim result.size > 0 and result[0].cell == @start and result[result.size - 1].cell == @end
+
   var stops = List<Stop>(), cell = @start, entry: Side? = none
   loop {
+    invariant (stops.first()?.cell else cell) == @start
+    decreases (@end.x - cell.x).abs() + (@end.y - cell.y).abs()
+
     exit = @heading_from(cell)
     stops.push(Stop { cell, entry, exit })
     side = exit else return stops

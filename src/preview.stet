@@ -1,7 +1,7 @@
 // Shows what a run would build, and builds it.
 
 import ./board { Board }
-import ./connections { harmless_changes_keep_connections, is_harmless, keeps_connections }
+import ./connections { harmless_changes_keep_connections, is_harmless, is_laid, keeps_connections }
 import ./fit { Blocker, Brush, fit, price_to_lay }
 import ./grid { Cell, Run }
 import ./piece { Piece, Price }
@@ -32,6 +32,13 @@ pub fn Preview.new(board: Board, run: Run, network: Str, is_one_way: Bool = fals
   claim result.price == result.ghosts.values().sum(ghost => ghost.price)
   claim every cell, ghost in result.ghosts { is_sound(board, network, cell, ghost) }
 
+  // A run that's already complete on the ground changes nothing and costs nothing.
+  claim if run.stops() returns stops {
+    if every stop in stops { is_laid(board, network, stop) } {
+      result.can_build() and result.ghosts.is_empty() and result.price == 0
+    }
+  }
+
   var preview = Preview { run, network, is_one_way }
   for cell in [run.start, run.end] {
     if not board.has(cell) { preview.blockers[cell] = :off_board }
@@ -40,8 +47,13 @@ pub fn Preview.new(board: Board, run: Run, network: Str, is_one_way: Bool = fals
   if not preview.can_build() { return preview }
 
   brush = Brush(board.catalog, network, is_one_way)
-  for need in route(board, brush, trim(board, network, run).stops()) {
+  stops = trim(board, network, run).stops()
+  for need in route(board, brush, stops) {
     invariant preview.price == 0
+    invariant if every stop in stops { is_laid(board, network, stop) } {
+      preview.can_build() and preview.ghosts.is_empty()
+    }
+
     invariant every cell, ghost in preview.ghosts { is_sound(board, network, cell, ghost) }
 
     cell = need.stop.cell

@@ -5,6 +5,7 @@
 // and so on. Each one extends an earlier route by a stop on the ground or by a whole crossing.
 
 import ./board { Board }
+import ./connections { is_laid }
 import ./fit { Brush, Fit, Need, fit, price_to_lay }
 import ./grid { Cell, Stop }
 import ./piece { Span }
@@ -21,15 +22,30 @@ data Crossing { takeoff: Size, span: Span }
 // The best way through some first stops. It ends with its crossing, or else on the ground.
 data Route { cost: Cost, crossing: Crossing? = none }
 
+spec fn Route.is_free(self) -> Bool { @cost == Cost {} and @crossing is none }
+
 // Lists, in order, the stops that need a piece. Those that a crossing passes are left out.
 internal fn route(board: Board, brush: Brush, stops: [Stop]) -> List<Need> {
+  spec is_complete = every stop in stops { is_laid(board, brush.network, stop) }
+
+  claim if is_complete {
+    every need in result { need.span is none and stops.has(need.stop) }
+  }
+
   // For each kind of span, this holds the longest crossing that nothing has cut short so far.
   var longest = spans_of(board, brush).map(span => Crossing { takeoff: 0, span })
   var routes: List<Route> = [Route { cost: Cost {} }]
   for at, stop in stops {
+    invariant routes.size == at + 1
+    invariant if is_complete {
+      every each in routes { each.is_free() }
+    }
+
     on_ground = fit(board, brush, Need { stop })
     var best = Route { cost: routes[at].cost.plus(board, stop.cell, on_ground) }
     for edit crossing in longest {
+      invariant if is_complete { best.is_free() }
+
       if stop.entry == crossing.span.side.opposite() {
         try_landing(board, brush, stops[..at + 1], routes, crossing, edit best)
       }
@@ -69,6 +85,8 @@ fn try_landing(
   longest: Crossing,
   edit best: Route,
 ) {
+  claim if (old best).is_free() and every each in routes { each.is_free() } { best.is_free() }
+
   span = longest.span
   landing = stops.size - 1
   for takeoff in reverse max(longest.takeoff, landing - span.reach - 1)..landing {
@@ -96,6 +114,10 @@ fn Cost.plus(self, board: Board, cell: Cell, choice: Fit) -> Cost {
 
 // Follows the best route back from the last stop.
 fn needs_of(routes: [Route], stops: [Stop]) -> List<Need> {
+  claim if every each in routes { each.is_free() } {
+    every need in result { need.span is none and stops.has(need.stop) }
+  }
+
   var needs = List<Need>(), left = stops.size
   while left > 0 {
     decreases left

@@ -6,6 +6,11 @@ import ./grid { Cell, Run, Side }
 
 // Shortens the run to the end of any such crossing that it passes through.
 internal fn trim(board: Board, network: Str, run: Run) -> Run {
+  claim if board.piece_at(run.start)?.network == network
+      and board.piece_at(run.end)?.network == network {
+    result == run
+  }
+
   var trimmed = run
   if board.piece_at(run.start)?.network != network {
     for stop in run.stops() {
