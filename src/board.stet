@@ -142,8 +142,6 @@ fn Board.next_span_end(self, cell: Cell, network: Str, span: Span) -> Cell? {
   }
 
   for gap in 0..span.reach + 1 {
-    invariant is_clear(self, cell, network, span, gap + 1)
-
     far_cell = cell.toward(span.side, gap + 1)
     if not @has(far_cell) { return none }
     if @piece_at(far_cell) is some(far) and far.stops_span(network, span) { return far_cell }

@@ -140,6 +140,7 @@ proof fn connection_survives(before: Board, after: Board, from: Cell, side: Side
         not ends_span(after, cell, near.network, span)
       }
     } by {
+      // Nothing between the ends stopped the span before, and a harmless piece there can't now.
       prove is_kept_or_harmless(before, after, cell)
       prove not ends_span(before, cell, near.network, span)
     }

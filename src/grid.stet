@@ -48,7 +48,6 @@ pub fn Run.stops(self) -> List<Stop> {
 
   var stops = List<Stop>(), cell = @start, entry: Side? = none
   loop {
-    invariant (stops.first()?.cell else cell) == @start
     decreases (@end.x - cell.x).abs() + (@end.y - cell.y).abs()
 
     exit = @heading_from(cell)

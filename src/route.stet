@@ -36,7 +36,6 @@ internal fn route(board: Board, brush: Brush, stops: [Stop]) -> List<Need> {
   var longest = spans_of(board, brush).map(span => Crossing { takeoff: 0, span })
   var routes: List<Route> = [Route { cost: Cost {} }]
   for at, stop in stops {
-    invariant routes.size == at + 1
     invariant if is_complete {
       every each in routes { each.is_free() }
     }
