@@ -75,7 +75,8 @@ internal fn Piece.stops_span(self, network: Str, span: Span) -> Bool {
 // Returns this piece, and each quarter turn of it that connects differently.
 pub fn Piece.rotations(self) -> List<Piece> {
   var rotations: List<Piece> = [self], next = @turned()
-  while Piece { ..next, turns: @turns } != self {
+  for _ in 1..4 {
+    if Piece { ..next, turns: @turns } == self { break }
     rotations.push(next)
     next = next.turned()
   }

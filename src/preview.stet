@@ -68,6 +68,7 @@ pub fn Preview.new(board: Board, run: Run, network: Str, is_one_way: Bool = fals
   preview
 }
 
+// Whether the ghost is one that a run of this network may lay there, and is priced as it should be.
 spec fn is_sound(board: Board, network: Str, cell: Cell, ghost: Ghost) -> Bool {
   board.catalog.has(ghost.piece)
     and ghost.piece.network == network

@@ -113,6 +113,11 @@ fn Cost.plus(self, board: Board, cell: Cell, choice: Fit) -> Cost {
 
 // Follows the best route back from the last stop.
 fn needs_of(routes: [Route], stops: [Stop]) -> List<Need> {
+  require routes.size == stops.size + 1
+  require every covered, each in routes {
+    if each.crossing is some(last) { last.takeoff < covered }
+  }
+
   claim if every each in routes { each.is_free() } {
     every need in result { need.span is none and stops.has(need.stop) }
   }
