@@ -139,6 +139,7 @@ fn check_drag(edit board: Board, run: Run, network: Str, is_one_way: Bool) {
   expect preview.commit(edit board) == preview.price
   expect links(board).has_all(links(before))
   expect is_complete(board, network, run)
+  for link in links(board).difference(links(before)) { expect was_asked_for(run, link) }
   check_matches(preview, before, board)
 
   // The whole run is now complete, and so is nearly any part of it.
@@ -149,6 +150,13 @@ fn check_drag(edit board: Board, run: Run, network: Str, is_one_way: Bool) {
       expect again.can_build() and again.ghosts.is_empty() and again.price == 0
     }
   }
+}
+
+// A run may join only the cells that it goes through, and whatever faces its ends.
+fn was_asked_for(run: Run, link: Link) -> Bool {
+  cells = run.stops().map(stop => stop.cell)
+  ends = [link.from, link.to]
+  cells.has(link.from) and cells.has(link.to) or ends.has(run.start) or ends.has(run.end)
 }
 
 fn check_matches(preview: Preview, before: Board, after: Board) {
