@@ -12,3 +12,26 @@
 4. Dragging over a run that's already complete changes nothing and costs nothing.
 5. A run that I've paid for is connected from end to end, in the direction that I dragged.
 6. Nothing is built on an obstacle, on another network's piece or off the board.
+
+## Other rules
+
+**Drags**
+- A movement decides the bend once it has left the starting cell, is at least half a tile long, and isn't exactly diagonal. Until then the longer direction goes first, or the horizontal one in a tie.
+- If either end of a run is off the board, its preview has just those blockers, and no ghosts.
+- A blocked preview still has ghosts, and a price, for the cells that could be built.
+
+**Choosing a piece**
+- A piece that already carries the run is left alone, even a one-way piece under a two-way drag that goes its way.
+- An upgrade keeps each opening of the old piece, with the same flow. So a run can't reverse a belt, or make a one-way street two-way.
+- The exception is the loose tip of a line. A run that carries on from there bends the tip, and doesn't make a junction.
+- The sides that a two-way run opens are two-way. A one-way run uses two-way sides only if it has to.
+- A run's end on bare ground joins the open ends that face it, if the catalog has a piece for that. Nowhere else does a spare opening join anything.
+- After that, the piece with the fewest openings wins, then one whose spare openings point along the run, then the cheapest, and then the first in the catalog. So a tee can stand in for a missing corner.
+- A click lays one piece, chosen in the same way.
+- A price is from 0 to 4,294,967,295, so that a total fits in an Int.
+
+**Crossings**
+- A route has the fewest blockers, then the least distance off the ground, and then the lowest price. So a junction is preferred to a crossing, and a crossing is never used just to save money.
+- A span is straight, and passes anything but a solid obstacle or an end of its own kind in line with it. Spans of different kinds, or at right angles, don't get in each other's way.
+- An end pairs with the nearest end of the same network, kind and reach in line with it, if that faces back. A lone end is paired again by a run that goes through it.
+- A drag that goes through one end of a crossing, and starts or stops partway along it, counts that part as complete, unless that cell has a piece of the run's network.
