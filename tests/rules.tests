@@ -2,7 +2,9 @@
 // here from the pieces alone, and not by asking the package.
 
 import random
-import track { Bend, Board, Cell, Obstacle, Opening, Piece, Preview, Run, Side, Span }
+import track {
+  Bend, Blocker, Board, Cell, Obstacle, Opening, Piece, Preview, Run, Side, Span, Stop,
+}
 import ../demo/sample
 
 const size = 7
@@ -124,6 +126,10 @@ fn disturb(edit rng: random.Rng, edit board: Board) {
 }
 
 fn check_drag(edit board: Board, run: Run, network: Str, is_one_way: Bool) {
+  check_tips_are_bent(board, run, network, is_one_way)
+  check_any_press_will_do(board, run, network, is_one_way)
+  check_other_openings_are_kept(board, run, network, is_one_way)
+
   before = copy board
   preview = Preview(board, run, network, is_one_way)
   if is_complete(before, network, run) {
@@ -177,6 +183,93 @@ fn check_matches(preview: Preview, before: Board, after: Board) {
   }
 
   expect preview.price == price
+}
+
+// Returns the side of the opening that a run needn't keep, if it has a loose tip at this stop in
+// its middle.
+fn unused_side(board: Board, stop: Stop) -> Side? {
+  piece = try board.piece_at(stop.cell)
+  used = [try stop.entry, try stop.exit]
+  open = Side.all.filter(side => piece.opening(side) != :closed)
+  if open.size != 2 or piece.is_fixed or piece.span is not none { return none }
+
+  [side] = open.filter(each => not used.has(each)) else return none
+  neighbor = stop.cell.toward(side)
+  is_connected = destination(board, stop.cell, side) is not none
+    or destination(board, neighbor, side.opposite()) == stop.cell
+  if is_connected { none } else { side }
+}
+
+fn with_side_closed(piece: Piece, side: Side) -> Piece {
+  match side {
+    :north => Piece { ..piece, north: :closed }
+    :east => Piece { ..piece, east: :closed }
+    :south => Piece { ..piece, south: :closed }
+    :west => Piece { ..piece, west: :closed }
+  }
+}
+
+// Copies the board, with more pieces in its catalog.
+fn with_pieces(board: Board, pieces: [Piece]) -> Board {
+  var wider = Board(board.width, board.height, board.catalog + pieces)
+  for cell in board.occupied_cells() {
+    if board.piece_at(cell) is some(piece) { wider.place(cell, piece) }
+    if board.obstacle_at(cell) is some(obstacle) { wider.obstruct(cell, obstacle) }
+  }
+
+  wider
+}
+
+// What a preview would lay and charge, and what blocks it.
+fn outcome(preview: Preview) -> (List<(Cell, Piece, Int)>, Map<Cell, Blocker>) {
+  (preview.ghosts.map((cell, ghost) => (cell, ghost.piece, Int(ghost.price))), preview.blockers)
+}
+
+// A run is planned just as if the tips in its middle had never had their unused openings.
+fn check_tips_are_bent(board: Board, run: Run, network: Str, is_one_way: Bool) {
+  var stubs = Map<Cell, Piece>()
+  for stop in run.stops() {
+    if unused_side(board, stop) is some(side) and board.piece_at(stop.cell) is some(tip) {
+      stubs[stop.cell] = with_side_closed(tip, side)
+    }
+  }
+
+  with_tips = with_pieces(board, stubs.values())
+  var with_stubs = copy with_tips
+  for cell, stub in stubs { with_stubs.place(cell, stub) }
+  expect outcome(Preview(with_tips, run, network, is_one_way))
+    == outcome(Preview(with_stubs, run, network, is_one_way))
+}
+
+// No other opening in the middle of a run is closed or changed, even if it meets nothing.
+fn check_other_openings_are_kept(board: Board, run: Run, network: Str, is_one_way: Bool) {
+  ghosts = Preview(board, run, network, is_one_way).ghosts
+  for stop in run.stops() {
+    if stop.cell == run.start or stop.cell == run.end { continue }
+    ghost = ghosts.get(stop.cell) else continue
+    before = ghost.replaces else continue
+    for side in Side.all {
+      if before.opening(side) != :closed and side != unused_side(board, stop) {
+        expect ghost.piece.opening(side) == before.opening(side)
+      }
+    }
+  }
+}
+
+// What can be built by pressing on a line's tip is also built by pressing further back on the line.
+fn check_any_press_will_do(board: Board, run: Run, network: Str, is_one_way: Bool) {
+  stops = run.stops()
+  for at, tip in stops {
+    side = unused_side(board, tip) else continue
+    from_tip = Preview(board, Run { ..run, start: tip.cell }, network, is_one_way)
+    if board.piece_at(tip.cell)?.opening(side) == :inlet or not from_tip.can_build() { continue }
+    for pressed in stops[..at] {
+      if is_complete(board, network, Run { ..run, start: pressed.cell, end: tip.cell }) {
+        from_line = Preview(board, Run { ..run, start: pressed.cell }, network, is_one_way)
+        expect outcome(from_line) == outcome(from_tip)
+      }
+    }
+  }
 }
 
 test "every drag keeps the rules" (seed: u32) {
