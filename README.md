@@ -78,6 +78,7 @@ These hold for every catalog, board and run, in any call that returns.
 - A complete run that includes crossings also changes nothing and costs nothing.
 - A committed run is connected from end to end in the direction of the drag, and joins nothing that it only passes.
 - The small helpers that the definition of a connection shares with the code, such as which openings meet, are right. This and the two above are checked on random catalogs and boards, against a separate model of connections.
+- A drag that follows a line bends its loose tip, wherever on the line it began, and keeps every other opening in its middle. This is checked on random catalogs and boards too.
 - The choice of crossings is the best one, compared with trying every route along short rows.
 - Which cells a run covers, which piece each gets, why a cell is blocked, and which way a drag bends.
 

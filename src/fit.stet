@@ -131,22 +131,30 @@ fn opening_before(board: Board, stop: Stop, side: Side) -> Opening? {
   if opening == :closed { none } else { opening }
 }
 
-// A run that starts or ends on the tip of a line bends it, and doesn't make a junction with a loose
+// A run that carries on from the tip of a line bends it, and doesn't make a junction with a loose
 // arm. This returns the side of the opening that may move to the run, if just one could.
 fn loose_tip(board: Board, stop: Stop) -> Side? {
   claim if result is some(side) { board.connection(stop.cell, side) is none }
 
   piece = try board.piece_at(stop.cell)
-  if not stop.is_end() or piece.span is not none { return none }
+  if piece.span is not none { return none }
   if Side.all.count(side => piece.opening(side) != :closed) != 2 { return none }
 
-  loose = Side.all.filter(side => {
-    opening = piece.opening(side)
-    could_serve = if stop.entry is none { opening.gives_out } else { opening.takes_in }
-    could_serve and board.connection(stop.cell, side) is none
-  })
-
+  loose = Side.all.filter(
+    side => could_move(piece, stop, side) and board.connection(stop.cell, side) is none
+  )
   if loose is [side] { side } else { none }
+}
+
+// Whether the run could move this one of a piece's two openings, if it meets nothing. At an end of
+// the run, it has to flow the run's way. In the middle, the run has to use just the other one.
+fn could_move(piece: Piece, stop: Stop, side: Side) -> Bool {
+  opening = piece.opening(side)
+  entry = stop.entry else return opening.gives_out
+  exit = stop.exit else return opening.takes_in
+  opening != :closed
+    and not stop.has_side(side)
+    and (piece.opening(entry) != :closed or piece.opening(exit) != :closed)
 }
 
 // Whether the run starts or ends here on bare ground, where it may join open ends that face it.
