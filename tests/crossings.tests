@@ -68,6 +68,14 @@ test "a crossing that's there is used, and one that has lost an end is mended" {
   expect across("..~.▶", "belt") == "→▷~.▶"
 }
 
+test "a crossing that's there is followed even over a solid obstacle, but isn't mended over one" {
+  expect across("╶╞#╡╴", "road") == "╶╞#╡╴"
+  expect across(".▷#.#▶.", "belt") == "→▷#.#▶→"
+  expect shown("╶╞#╡── ......", "road", run((0, 0), (5, 1))) == "╶╞#╡─┐ .....╵"
+  expect across("▷#..", "belt") == "XX→→"
+  expect across("▷#▶.#.", "belt") == "▷#▶→X→"
+}
+
 test "a new crossing never splits a pair, or cuts a line on the ground" {
   expect shown("▷.~.▶", "belt", run((1, 0), (3, 0))) == "▷→X→▶"
   expect shown("▷.~.▶", "belt", run((3, 0), (1, 0))) == "▷←X←▶"
