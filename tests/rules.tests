@@ -84,6 +84,10 @@ fn pick<T: Copy + Owned>(edit rng: random.Rng, items: [T]) -> T { items[rng.belo
 
 fn random_cell(edit rng: random.Rng) -> Cell { Cell { x: rng.below(size), y: rng.below(size) } }
 
+fn random_run(edit rng: random.Rng) -> Run {
+  Run { start: random_cell(edit rng), end: random_cell(edit rng), bend: pick(edit rng, Bend.all) }
+}
+
 fn odd_piece(edit rng: random.Rng) -> Piece {
   span = Span { kind: pick(edit rng, ["bridge", "tunnel"]), reach: rng.below(5), side: :east }
   Piece {
@@ -115,8 +119,7 @@ fn random_catalog(edit rng: random.Rng) -> List<Piece> {
 }
 
 // Leaves obstacles, stray pieces and gaps, as a level's author and a bulldozer would.
-fn disturb(edit rng: random.Rng, edit board: Board) {
-  cell = random_cell(edit rng)
+fn disturb(edit rng: random.Rng, edit board: Board, cell: Cell) {
   match rng.below(6) {
     0 => board.obstruct(cell, :solid)
     1 | 2 => board.obstruct(cell, :spannable)
@@ -276,13 +279,21 @@ test "every drag keeps the rules" (seed: u32) {
   var rng = random.new(seed)
   var board = Board(size, size, random_catalog(edit rng))
   for _ in 0..30 {
-    disturb(edit rng, edit board)
-    run = Run {
-      start: random_cell(edit rng),
-      end: random_cell(edit rng),
-      bend: pick(edit rng, Bend.all),
-    }
-
+    cell = random_cell(edit rng)
+    disturb(edit rng, edit board, cell)
+    run = random_run(edit rng)
     check_drag(edit board, run, pick(edit rng, networks), rng.below(4) == 0)
+  }
+}
+
+test "a drag keeps the rules when it's repeated as the cells along it change" (seed: u32) {
+  var rng = random.new(seed)
+  var board = Board(size, size, random_catalog(edit rng))
+  run = random_run(edit rng)
+  network = pick(edit rng, networks)
+  for _ in 0..30 {
+    cell = pick(edit rng, run.stops()).cell
+    disturb(edit rng, edit board, cell)
+    check_drag(edit board, run, network, false)
   }
 }
