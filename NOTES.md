@@ -34,6 +34,7 @@
 
 **Crossings**
 - A route has the fewest blockers, then the least distance off the ground, and then the lowest price. So a junction is preferred to a crossing, and a crossing is never used just to save money.
-- A span is straight, and passes anything but a solid obstacle or an end of its own kind in line with it. Spans of different kinds, or at right angles, don't get in each other's way.
+- A new span is straight, and passes anything but a solid obstacle or an end of its own kind in line with it. Spans of different kinds, or at right angles, don't get in each other's way.
+- A connected pair stays connected if a solid obstacle is put between its ends, and a run can follow it.
 - An end pairs with the nearest end of the same network, kind and reach in line with it, if that faces back. A lone end is paired again by a run that goes through it.
 - A drag that goes through one end of a crossing, and starts or stops partway along it, counts that part as complete, unless that cell has a piece of the run's network.

@@ -49,7 +49,8 @@ internal fn route(board: Board, brush: Brush, stops: [Stop]) -> List<Need> {
         try_landing(board, brush, stops[..at + 1], routes, crossing, edit best)
       }
 
-      if not can_pass(board, brush, stop, crossing.span) { crossing.takeoff = at }
+      takeoff = stops[crossing.takeoff].cell
+      if not can_pass(board, brush, takeoff, stop, crossing.span) { crossing.takeoff = at }
     }
 
     routes.push(best)
@@ -67,12 +68,21 @@ fn spans_of(board: Board, brush: Brush) -> List<Span> {
   spans
 }
 
-// A span goes straight, and would pair with any end of its own kind that it met.
-fn can_pass(board: Board, brush: Brush, stop: Stop, span: Span) -> Bool {
+// A span goes straight, and would pair with any end of its own kind that it met. A solid obstacle
+// stops a new one, but doesn't disconnect a pair that's already there.
+fn can_pass(board: Board, brush: Brush, takeoff: Cell, stop: Stop, span: Span) -> Bool {
   stop.entry == span.side.opposite()
     and stop.exit == span.side
-    and board.obstacle_at(stop.cell) != :solid
+    and (board.obstacle_at(stop.cell) != :solid or is_paired(board, brush, takeoff, span))
     and not (board.piece_at(stop.cell) is some(piece) and piece.stops_span(brush.network, span))
+}
+
+// Whether a connected crossing with this span already leaves from the cell.
+fn is_paired(board: Board, brush: Brush, cell: Cell, span: Span) -> Bool {
+  board.piece_at(cell) is some(piece)
+    and piece.network == brush.network
+    and piece.span == span
+    and board.partner(cell) is not none
 }
 
 // Improves on `best`, if it can, with a crossing that lands on the last of the stops.

@@ -7,10 +7,13 @@ fn least_cost(board: Board, brush: Brush, stops: [Stop]) -> (Int, Int, Int) {
   if stops.is_empty() { return (0, 0, 0) }
   var choices: List<List<Need>> = [[Need { stop: stops[0] }]]
   for landing in 1..stops.size {
+    is_built = board.partner(stops[0].cell) == stops[landing].cell
     for span in board.catalog.filter_map(piece => piece.span) {
       is_clear = stops[1..landing].all(stop => {
         other = board.piece_at(stop.cell)?.span
-        board.obstacle_at(stop.cell) != :solid and other != span and other != span.reversed()
+        (is_built or board.obstacle_at(stop.cell) != :solid)
+          and other != span
+          and other != span.reversed()
       })
 
       ends = [Need { stop: stops[0], span }, Need { stop: stops[landing], span: span.reversed() }]
