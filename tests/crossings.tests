@@ -99,3 +99,24 @@ test "a drag that starts or stops partway along a crossing finds that part compl
   expect shown("▷.~▶..", "belt", run((1, 0), (5, 0))) == "▷.~▶→→"
   expect shown("▷.~▶..", "belt", run((2, 0), (0, 0))) == "X←X▶.."
 }
+
+// Makes a row of road, in which "<" and ">" are the ends of a viaduct.
+fn row_with_viaduct(row: Str) -> Board {
+  span = Span { kind: "viaduct", reach: 4, side: :east }
+  end = Piece { name: "viaduct", network: "road", price: 60, west: :two_way, east: :two_way, span }
+  back = Piece { ..end, span: span.reversed() }
+  var town = board(row.replace("<", ".").replace(">", "."), sample.catalog() + [end, back])
+  for x, mark in row.char_list() {
+    if mark is '<' | '>' {
+      town.place(cell((x, 0)), if mark == '<' { end } else { back })
+    }
+  }
+
+  town
+}
+
+test "a drag that starts or stops partway along two crossings is complete by either" {
+  (row, x) = each(("<╞.╡>", 4), ("<╞.╡╞>╡", 6))
+  preview = Preview(row_with_viaduct(row), each(run((2, 0), (x, 0)), run((x, 0), (2, 0))), "road")
+  expect preview.can_build() and preview.ghosts.is_empty()
+}
