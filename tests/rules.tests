@@ -297,3 +297,30 @@ test "a drag keeps the rules when it's repeated as the cells along it change" (s
     check_drag(edit board, run, network, false)
   }
 }
+
+test "a complete run is free, however the crossings along it overlap" (seed: u32) {
+  var rng = random.new(seed)
+  straight = Piece { name: "straight", network: "road", price: 1, west: :two_way, east: :two_way }
+  ramps = ["bridge", "tunnel", "viaduct"].map(kind => {
+    Piece { ..straight, name: "ramp", span: Span { kind, reach: size, side: :east } }
+  })
+
+  // One cell of a row stays bare, and the rest get pairs of ramps or of straights.
+  pairs = ramps.map(ramp => [ramp, ramp.rotations()[2]]) + [[straight, straight]]
+  var board = Board(size, 1, pairs.flat_map(pair => copy pair[..]))
+  var cells = List.filled_by(size, x => Cell { x, y: 0 })
+  rng.shuffle(edit cells)
+  for two in cells[1..].chunks(2) {
+    pair = pick(edit rng, pairs)
+    for at, cell in two.sorted_by(each => each.x) { board.place(cell, pair[at]) }
+  }
+
+  for start in cells {
+    for end in cells {
+      if is_complete(board, "road", Run { start, end }) {
+        preview = Preview(board, Run { start, end }, "road")
+        expect preview.can_build() and preview.ghosts.is_empty()
+      }
+    }
+  }
+}
