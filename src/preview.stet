@@ -47,7 +47,7 @@ pub fn Preview.new(board: Board, run: Run, network: Str, is_one_way: Bool = fals
   if not preview.can_build() { return preview }
 
   brush = Brush(board.catalog, network, is_one_way)
-  stops = trim(board, network, run).stops()
+  stops = trim(board, brush, run).stops()
   for need in route(board, brush, stops) {
     invariant preview.price == 0
     invariant if every stop in stops { is_laid(board, network, stop) } {

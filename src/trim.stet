@@ -2,41 +2,54 @@
 // complete, and isn't a request to build on the ground below.
 
 import ./board { Board }
+import ./fit { Brush, fit }
 import ./grid { Cell, Run, Side }
+import ./route { route }
 
-// Shortens the run to the end of any such crossing that it passes through.
-internal fn trim(board: Board, network: Str, run: Run) -> Run {
-  claim if board.piece_at(run.start)?.network == network
-      and board.piece_at(run.end)?.network == network {
+// Shortens the run to the end of any such crossing that it passes through. Crossings of different
+// kinds can overlap, and then it follows those that leave the least to do.
+internal fn trim(board: Board, brush: Brush, run: Run) -> Run {
+  claim if board.piece_at(run.start)?.network == brush.network
+      and board.piece_at(run.end)?.network == brush.network {
     result == run
   }
 
-  var trimmed = run
-  if board.piece_at(run.start)?.network != network {
-    for stop in run.stops() {
-      if stop.entry is some(side)
-          and far_end(board, network, stop.cell, side) is some(takeoff)
-          and run.start.is_between(takeoff, stop.cell)
-          and flows(board, takeoff, stop.cell) {
-        trimmed.start = stop.cell
-        break
-      }
-    }
-  }
+  choices =
+    trim_start(board, brush.network, run).flat_map(choice => trim_end(board, brush.network, choice))
+  if choices is [only] { return only }
+  choices.min_by(choice => work_left(board, brush, choice)) else panic("there's always a choice")
+}
 
-  if board.piece_at(run.end)?.network != network {
-    for stop in trimmed.stops() {
-      if stop.exit is some(side)
-          and far_end(board, network, stop.cell, side) is some(landing)
-          and run.end.is_between(stop.cell, landing)
-          and flows(board, stop.cell, landing) {
-        trimmed.end = stop.cell
-        break
-      }
-    }
-  }
+// Lists the run from the far end of each crossing that it starts along, or else the whole run.
+fn trim_start(board: Board, network: Str, run: Run) -> List<Run> {
+  if board.piece_at(run.start)?.network == network { return [run] }
+  landings = run.stops().filter(stop => {
+    stop.entry is some(side)
+      and far_end(board, network, stop.cell, side) is some(takeoff)
+      and run.start.is_between(takeoff, stop.cell)
+      and flows(board, takeoff, stop.cell)
+  })
 
-  trimmed
+  if landings.is_empty() { [run] } else { landings.map(stop => Run { ..run, start: stop.cell }) }
+}
+
+// Lists the run up to the near end of each crossing that it stops along, or else the whole run.
+fn trim_end(board: Board, network: Str, run: Run) -> List<Run> {
+  if board.piece_at(run.end)?.network == network { return [run] }
+  takeoffs = run.stops().filter(stop => {
+    stop.exit is some(side)
+      and far_end(board, network, stop.cell, side) is some(landing)
+      and run.end.is_between(stop.cell, landing)
+      and flows(board, stop.cell, landing)
+  })
+
+  if takeoffs.is_empty() { [run] } else { takeoffs.map(stop => Run { ..run, end: stop.cell }) }
+}
+
+// Counts the run's blockers, and then the pieces that it would lay.
+fn work_left(board: Board, brush: Brush, run: Run) -> (Int, Int) {
+  fits = route(board, brush, run.stops()).map(need => fit(board, brush, need))
+  (fits.count(each => each is :blocked(_)), fits.count(each => each is :lay(_)))
 }
 
 // Returns where a crossing of the network leads from this side of the cell.
