@@ -263,6 +263,7 @@ fn check_other_openings_are_kept(board: Board, run: Run, network: Str, is_one_wa
 fn check_any_press_will_do(board: Board, run: Run, network: Str, is_one_way: Bool) {
   stops = run.stops()
   for at, tip in stops {
+    if not is_laid(board, network, tip.cell) { continue }
     side = unused_side(board, tip) else continue
     from_tip = Preview(board, Run { ..run, start: tip.cell }, network, is_one_way)
     if board.piece_at(tip.cell)?.opening(side) == :inlet or not from_tip.can_build() { continue }
