@@ -103,7 +103,7 @@ test "a drag that starts or stops partway along a crossing finds that part compl
 // Makes a row of road, in which "<" and ">" are the ends of a viaduct.
 fn row_with_viaduct(row: Str) -> Board {
   span = Span { kind: "viaduct", reach: 4, side: :east }
-  end = Piece { name: "viaduct", network: "road", price: 60, west: :two_way, east: :two_way, span }
+  end = Piece { name: "ramp", network: "road", price: 60, west: :two_way, east: :two_way, span }
   back = Piece { ..end, span: span.reversed() }
   var town = board(row.replace("<", ".").replace(">", "."), sample.catalog() + [end, back])
   for x, mark in row.char_list() {

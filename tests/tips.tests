@@ -32,7 +32,7 @@ test "a corner at a tip can become either end of a crossing" {
 
 test "a straight at a tip can become the end of a crossing that turns" {
   span = Span { kind: "tunnel", reach: 3, side: :south }
-  chute = Piece { name: "chute", network: "belt", price: 7, west: :inlet, south: :outlet, span }
+  chute = Piece { name: "way down", network: "belt", price: 7, west: :inlet, south: :outlet, span }
   preview = Preview(board("→→ .~ ..", sample.catalog() + [chute]), run((0, 0), (1, 2)), "belt")
   expect preview.can_build() and preview.price == 6 + 5
   expect preview.ghosts[cell((1, 0))].piece == chute
