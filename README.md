@@ -61,7 +61,7 @@ That lays a straight, two ramps, a corner and another straight, and leaves 388. 
 
 NOTES.md says how a piece is chosen when several would do.
 
-A preview's time grows with the run's length, and with the reach of your crossings. In bench/main.stet, a run of 8,191 cells over 1,024 rivers, on a board with a million pieces, takes about 10 ms with a reach of 64, and 80 ms with a reach of 4,096.
+A preview's time grows with the run's length, and with the reach of your crossings. In bench/main.stet, a run of 8,191 cells over 1,024 rivers, on a board with a million pieces, takes about 10 ms with a reach of 64, and 80 ms with a reach of 4,096. With that reach, a run as long that's blocked at most of its cells can take 20 seconds or more.
 
 ## What's proved
 
