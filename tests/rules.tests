@@ -1,132 +1,9 @@
-// Checks the rules in NOTES.md on random catalogs, boards and drags. What's connected is worked out
-// here from the pieces alone, and not by asking the package.
+// Checks the rules in NOTES.md on random catalogs, boards and drags.
 
 import random
-import track {
-  Bend, Blocker, Board, Cell, Obstacle, Opening, Piece, Preview, Run, Side, Span, Stop,
-}
-import ../demo/sample
-
-const size = 7
-const networks: List<Text> = ["road", "belt"]
-
-// Something can move from one cell straight to another.
-data Link { from: Cell, to: Cell }
-
-fn links(board: Board) -> Set<Link> {
-  var links = Set<Link>()
-  for from in board.occupied_cells() {
-    for side in Side.all {
-      if destination(board, from, side) is some(to) { links.add(Link { from, to }) }
-    }
-  }
-
-  links
-}
-
-fn destination(board: Board, from: Cell, side: Side) -> Cell? {
-  piece = try board.piece_at(from)
-  if piece.opening(side) is :closed | :inlet { return none }
-  back = side.opposite()
-  span = span_toward(piece, side)
-  for gap in 0..=min(span?.reach else 0, size) {
-    to = from.toward(side, gap + 1)
-    other = board.piece_at(to) else continue
-    if other.network != piece.network { continue }
-    if span is some(own) and span_toward(other, side) == own { return none }
-    if span_toward(other, back) == span.map(own => Span { ..own, side: back }) {
-      return if other.opening(back) is :inlet | :two_way { to } else { none }
-    }
-  }
-
-  none
-}
-
-fn span_toward(piece: Piece, side: Side) -> Span? {
-  if piece.span?.side == side { piece.span } else { none }
-}
-
-// Lists the cells that a link covers, in order.
-fn Link.cells(self) -> List<Cell> {
-  Run { start: @from, end: @to }.stops().map(stop => stop.cell)
-}
-
-// Whether the network's links lead along the run from its start to its end. If the start or the end
-// has no piece of the network, it may lie partway along a link.
-fn is_complete(board: Board, network: Str, run: Run) -> Bool {
-  cells = run.stops().map(stop => stop.cell)
-  paths = links(board).filter(link => is_laid(board, network, link.from)).map(link => link.cells())
-  var reached = List<Size>()
-  for at, cell in cells {
-    is_reached = if at == 0 {
-      is_laid(board, network, cell)
-    } else {
-      reached.any(from => paths.has(cells[from..=at]))
-        or (not is_laid(board, network, run.start)
-          and paths.any(path => path.last_items(at + 1) == cells[..=at]))
-    }
-
-    if is_reached { reached.push(at) }
-  }
-
-  reached.has(cells.size - 1)
-    or (not is_laid(board, network, run.end)
-      and reached.any(
-        from => paths.any(path => path.first_items(cells.size - from) == cells[from..])
-      ))
-}
-
-fn is_laid(board: Board, network: Str, cell: Cell) -> Bool {
-  board.piece_at(cell)?.network == network
-}
-
-fn pick<T: Copy + Owned>(edit rng: random.Rng, items: [T]) -> T { items[rng.below(items.size)] }
-
-fn random_cell(edit rng: random.Rng) -> Cell { Cell { x: rng.below(size), y: rng.below(size) } }
-
-fn random_run(edit rng: random.Rng) -> Run {
-  Run { start: random_cell(edit rng), end: random_cell(edit rng), bend: pick(edit rng, Bend.all) }
-}
-
-fn odd_piece(edit rng: random.Rng) -> Piece {
-  span = Span { kind: pick(edit rng, ["bridge", "tunnel"]), reach: rng.below(5), side: :east }
-  Piece {
-    name: "odd",
-    network: pick(edit rng, networks),
-    price: rng.below(30),
-    north: pick(edit rng, Opening.all),
-    east: pick(edit rng, Opening.all),
-    south: pick(edit rng, Opening.all),
-    west: pick(edit rng, Opening.all),
-    span: if rng.below(3) == 0 { span } else { none },
-    is_fixed: rng.below(8) == 0,
-  }
-}
-
-// The sample catalog with some pieces missing, some free and some odd ones added.
-fn random_catalog(edit rng: random.Rng) -> List<Piece> {
-  var catalog = List<Piece>()
-  for piece in sample.catalog() {
-    match rng.below(12) {
-      0 => {}
-      1 => catalog.push(Piece { ..piece, price: 0 })
-      else => catalog.push(piece)
-    }
-  }
-
-  for _ in 0..rng.below(12) { catalog.append(odd_piece(edit rng).rotations()) }
-  catalog
-}
-
-// Leaves obstacles, stray pieces and gaps, as a level's author and a bulldozer would.
-fn disturb(edit rng: random.Rng, edit board: Board, cell: Cell) {
-  match rng.below(6) {
-    0 => board.obstruct(cell, :solid)
-    1 | 2 => board.obstruct(cell, :spannable)
-    3 => board.place(cell, board.catalog[rng.below(board.catalog.size)])
-    else => board.clear(cell)
-  }
-}
+import track { Blocker, Board, Cell, Piece, Preview, Run, Side, Span, Stop }
+import ./generators { disturb, networks, pick, random_catalog, random_cell, random_run, size }
+import ./links { Link, destination, is_complete, is_laid, links }
 
 fn check_drag(edit board: Board, run: Run, network: Str, is_one_way: Bool) {
   check_tips_are_bent(board, run, network, is_one_way)

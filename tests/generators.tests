@@ -1,0 +1,56 @@
+// Random catalogs, boards and runs.
+
+import random
+import track { Bend, Board, Cell, Opening, Piece, Run, Span }
+import ../demo/sample
+
+pub const size = 7
+pub const networks: List<Text> = ["road", "belt"]
+
+pub fn pick<T: Copy + Owned>(edit rng: random.Rng, items: [T]) -> T { items[rng.below(items.size)] }
+
+pub fn random_cell(edit rng: random.Rng) -> Cell { Cell { x: rng.below(size), y: rng.below(size) } }
+
+pub fn random_run(edit rng: random.Rng) -> Run {
+  Run { start: random_cell(edit rng), end: random_cell(edit rng), bend: pick(edit rng, Bend.all) }
+}
+
+fn odd_piece(edit rng: random.Rng) -> Piece {
+  span = Span { kind: pick(edit rng, ["bridge", "tunnel"]), reach: rng.below(5), side: :east }
+  Piece {
+    name: "odd",
+    network: pick(edit rng, networks),
+    price: rng.below(30),
+    north: pick(edit rng, Opening.all),
+    east: pick(edit rng, Opening.all),
+    south: pick(edit rng, Opening.all),
+    west: pick(edit rng, Opening.all),
+    span: if rng.below(3) == 0 { span } else { none },
+    is_fixed: rng.below(8) == 0,
+  }
+}
+
+// The sample catalog with some pieces missing, some free and some odd ones added.
+pub fn random_catalog(edit rng: random.Rng) -> List<Piece> {
+  var catalog = List<Piece>()
+  for piece in sample.catalog() {
+    match rng.below(12) {
+      0 => {}
+      1 => catalog.push(Piece { ..piece, price: 0 })
+      else => catalog.push(piece)
+    }
+  }
+
+  for _ in 0..rng.below(12) { catalog.append(odd_piece(edit rng).rotations()) }
+  catalog
+}
+
+// Leaves obstacles, stray pieces and gaps, as a level's author and a bulldozer would.
+pub fn disturb(edit rng: random.Rng, edit board: Board, cell: Cell) {
+  match rng.below(6) {
+    0 => board.obstruct(cell, :solid)
+    1 | 2 => board.obstruct(cell, :spannable)
+    3 => board.place(cell, board.catalog[rng.below(board.catalog.size)])
+    else => board.clear(cell)
+  }
+}
