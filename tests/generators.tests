@@ -54,3 +54,26 @@ pub fn disturb(edit rng: random.Rng, edit board: Board, cell: Cell) {
     else => board.clear(cell)
   }
 }
+
+// A catalog in which many pieces would do for a cell. Some differ from another in one side, and
+// some only in name, and there are few prices, so that every rule has ties to break.
+pub fn crowded_catalog(edit rng: random.Rng) -> List<Piece> {
+  var catalog = random_catalog(edit rng)
+  for number in 0..30 {
+    var piece = Piece { ..pick(edit rng, catalog), name: "variant {number}" }
+    opening = pick(edit rng, Opening.all)
+    match rng.below(6) {
+      0 => piece.north = opening
+      1 => piece.east = opening
+      2 => piece.south = opening
+      3 => piece.west = opening
+      else => {}
+    }
+
+    catalog.push(piece)
+  }
+
+  for edit piece in catalog { piece.price = rng.below(4) }
+  rng.shuffle(edit catalog)
+  catalog
+}

@@ -39,7 +39,7 @@ fn span_toward(piece: Piece, side: Side) -> Span? {
 }
 
 // Lists the cells that a link covers, in order.
-fn Link.cells(self) -> List<Cell> {
+pub fn Link.cells(self) -> List<Cell> {
   Run { start: @from, end: @to }.stops().map(stop => stop.cell)
 }
 
