@@ -37,4 +37,4 @@
 - A new span is straight, and passes anything but a solid obstacle or an end of its own kind in line with it. Spans of different kinds, or at right angles, don't get in each other's way.
 - A connected pair stays connected if a solid obstacle is put between its ends, and a run can follow it.
 - An end pairs with the nearest end of the same network, kind and reach in line with it, if that faces back. A lone end is paired again by a run that goes through it.
-- A drag that goes through one end of a crossing, and starts or stops partway along it, counts that part as complete, unless that cell has a piece of the run's network. If several crossings overlap there, it follows the one that leaves the fewest blockers, and then the fewest pieces to lay.
+- A drag that goes through one end of a crossing, and starts or stops partway along it, counts that part as complete, unless that cell has a piece of the run's network. If several crossings overlap there, it follows the one that leaves the fewest blockers, and then the fewest pieces to lay. The same goes if it starts along one crossing and stops along another, and the first passes over the way onto the second.

@@ -14,8 +14,16 @@ internal fn trim(board: Board, brush: Brush, run: Run) -> Run {
     result == run
   }
 
-  choices =
-    trim_start(board, brush.network, run).flat_map(choice => trim_end(board, brush.network, choice))
+  starts = trim_start(board, brush.network, run)
+  var choices = starts.flat_map(choice => trim_end(board, brush.network, choice))
+
+  // The start's crossing may pass over the way onto the end's, and then either can be followed.
+  if starts != [run] {
+    for shorter in trim_end(board, brush.network, run) {
+      for choice in trim_start(board, brush.network, shorter) { choices.push_unique(choice) }
+    }
+  }
+
   if choices is [only] { return only }
   choices.min_by(choice => work_left(board, brush, choice)) else panic("there's always a choice")
 }

@@ -120,3 +120,10 @@ test "a drag that starts or stops partway along two crossings is complete by eit
   preview = Preview(row_with_viaduct(row), each(run((2, 0), (x, 0)), run((x, 0), (2, 0))), "road")
   expect preview.can_build() and preview.ghosts.is_empty()
 }
+
+// It starts along the viaduct and stops along the bridge, but can't get from one to the other.
+test "a drag that can follow only one of two crossings takes the one that isn't blocked" {
+  along = each(run((1, 0), (4, 0)), run((4, 0), (1, 0)))
+  preview = Preview(row_with_viaduct("<.╞>~╡"), along, "road")
+  expect preview.can_build() and preview.ghosts.keys() == [cell((1, 0))]
+}

@@ -77,3 +77,50 @@ pub fn crowded_catalog(edit rng: random.Rng) -> List<Piece> {
   rng.shuffle(edit catalog)
   catalog
 }
+
+// A run from one edge of the board to the opposite one. Half of them are straight.
+pub fn long_run(edit rng: random.Rng) -> Run {
+  x = rng.below(size)
+  var ends = [
+    Cell { x, y: 0 },
+    Cell { x: if rng.below(2) == 0 { x } else { rng.below(size) }, y: size - 1 },
+  ]
+  if rng.below(2) == 0 {
+    for edit end in ends { end = Cell { x: end.y, y: end.x } }
+  }
+
+  rng.shuffle(edit ends)
+  Run { start: ends[0], end: ends[1], bend: pick(edit rng, Bend.all) }
+}
+
+// A board with road crossings of three kinds along the run, which often overlap.
+pub fn board_of_crossings(edit rng: random.Rng, run: Run) -> Board {
+  ramps = ["viaduct", "tunnel", "ferry"].map(kind => {
+    span = Span { kind, reach: 3 + rng.below(3), side: :north }
+    Piece {
+      name: kind,
+      network: "road",
+      price: rng.below(50),
+      north: :two_way,
+      south: :two_way,
+      span,
+    }.rotations()
+  })
+
+  var board = Board(size, size, random_catalog(edit rng) + ramps.flat_map(each => copy each))
+  stops = run.stops()
+  for stop in stops {
+    if rng.below(2) == 0 { disturb(edit rng, edit board, stop.cell) }
+  }
+
+  for _ in 0..4 {
+    at = rng.below(stops.size - 1)
+    side = stops[at].exit else panic("only the last stop has no exit")
+    landing = pick(edit rng, stops[at + 1..].filter(stop => stop.entry == side.opposite()))
+    facings = pick(edit rng, ramps)
+    board.place(stops[at].cell, facings[Int(side)])
+    board.place(landing.cell, facings[Int(side.opposite())])
+  }
+
+  board
+}

@@ -1,0 +1,192 @@
+// A slow, plain version of "Crossings" in NOTES.md, which tries every way of building a run. Its
+// pieces come from pieces.tests, so it shares no choice with the package.
+
+import random
+import track { Blocker, Board, Cell, Piece, Preview, Run, Side, Span, Stop }
+import ./generators { board_of_crossings, crowded_catalog, disturb, long_run, networks, pick, size }
+import ./links { Link, destination, is_laid, links }
+import ./pieces { Choice, choice_at }
+
+data Request { network: Text, is_one_way: Bool }
+
+// One way of building some stops. Those that a crossing passes have no choice.
+data Plan { choices: List<(Cell, Choice)> = [], distance_spanned: Int = 0 }
+
+fn Plan.pieces(self) -> List<(Cell, Piece)> {
+  @choices.filter_map(((cell, choice)) => if choice is :lay(piece) {
+    some((cell, piece))
+  } else {
+    none
+  })
+}
+
+fn Plan.blockers(self) -> List<(Cell, Blocker)> {
+  @choices.filter_map(((cell, choice)) => if choice is :blocked(why) {
+    some((cell, why))
+  } else {
+    none
+  })
+}
+
+fn Plan.price(self, board: Board) -> Int {
+  @pieces().sum(((cell, piece)) => max(piece.price - (board.piece_at(cell)?.price else 0), 0))
+}
+
+fn Plan.cost(self, board: Board) -> (Int, Int, Int) {
+  (@blockers().size, @distance_spanned, @price(board))
+}
+
+fn Plan.work(self) -> (Int, Int) { (@blockers().size, @pieces().size) }
+
+// Lists the crossings that could be built from the first of these stops to the last.
+fn crossings(board: Board, request: Request, stops: [Stop]) -> List<Plan> {
+  (first, last) = (stops[0], stops[stops.size - 1])
+  var plans = List<Plan>()
+  for span in Set.of(board.catalog.filter_map(piece => piece.span)) {
+    back = Span { ..span, side: span.side.opposite() }
+    if last.cell != first.cell.toward(span.side, stops.size - 1) { continue }
+    if stops.size - 2 > span.reach { continue }
+
+    near = choice_at(board, request.network, request.is_one_way, first, span)
+    far = choice_at(board, request.network, request.is_one_way, last, back)
+    if near is :blocked(_) or far is :blocked(_) { continue }
+
+    is_new = destination(board, first.cell, span.side) != last.cell
+    is_stopped = stops[1..stops.size - 1].any(stop => {
+      other = board.piece_at(stop.cell)?.span
+      (is_new and board.obstacle_at(stop.cell) == :solid)
+        or (is_laid(board, request.network, stop.cell) and (other == span or other == back))
+    })
+
+    if is_stopped { continue }
+    plans.push(Plan {
+      choices: [(first.cell, near), (last.cell, far)],
+      distance_spanned: stops.size - 1,
+    })
+  }
+
+  plans
+}
+
+// Lists every plan that no other one beats. The notes don't say which of those is built.
+fn best_plans(board: Board, request: Request, run: Run) -> List<Plan> {
+  stops = run.stops()
+
+  // Item n has all the plans for the first n stops, however bad.
+  var plans: List<List<Plan>> = [[Plan {}]]
+  for at, stop in stops {
+    on_ground = choice_at(board, request.network, request.is_one_way, stop, none)
+    var longer = plans[at].map(plan => plan.then(Plan { choices: [(stop.cell, on_ground)] }))
+    for takeoff in 0..at {
+      for crossing in crossings(board, request, stops[takeoff..=at]) {
+        longer.append(plans[takeoff].map(plan => plan.then(crossing)))
+      }
+    }
+
+    plans.push(longer)
+  }
+
+  least = plans[stops.size].map(plan => plan.cost(board)).sorted()[0]
+  plans[stops.size].filter(plan => plan.cost(board) == least)
+}
+
+fn Plan.then(self, next: Plan) -> Plan {
+  Plan {
+    choices: @choices + next.choices,
+    distance_spanned: @distance_spanned + next.distance_spanned,
+  }
+}
+
+// Lists what may be left of the run, without the parts that start or stop along a crossing.
+fn parts_to_build(board: Board, network: Str, run: Run) -> List<Run> {
+  cells = run.stops().map(stop => stop.cell)
+  last = cells.size - 1
+  var landings = List<Int>(), takeoffs = List<Int>()
+  for link in links(board).filter(link => is_laid(board, network, link.from)) {
+    path = link.cells()
+    for at in 1..path.size - 1 {
+      if not is_laid(board, network, run.start)
+          and cells.first_items(path.size - at) == path[at..] {
+        landings.push(path.size - at - 1)
+      }
+
+      if not is_laid(board, network, run.end) and cells.last_items(at + 1) == path[..=at] {
+        takeoffs.push(last - at)
+      }
+    }
+  }
+
+  // An end is only built on the ground if it has no crossing that the rest of the run can reach.
+  var parts = List<Run>()
+  for from in landings + [0] {
+    for to in takeoffs + [last] {
+      if from > to { continue }
+      if from == 0 and landings.any(landing => landing <= to) { continue }
+      if to == last and takeoffs.any(takeoff => takeoff >= from) { continue }
+      parts.push(Run { ..run, start: cells[from], end: cells[to] })
+    }
+  }
+
+  parts
+}
+
+fn check_preview(board: Board, preview: Preview) {
+  request = Request { network: preview.network, is_one_way: preview.is_one_way }
+  by_part = parts_to_build(board, preview.network, preview.run)
+    .map(part => best_plans(board, request, part))
+
+  // Whichever of its best plans another part gets, the one that's followed leaves no more work.
+  most_work =
+    by_part.map(plans => plans.map(plan => plan.work()).sorted().reversed()[0]).sorted()[0]
+  allowed = by_part.flat_map(plans => plans.filter(plan => plan.work() <= most_work))
+
+  pieces = preview.ghosts.map((cell, ghost) => (cell, ghost.piece))
+  blockers = preview.blockers.map((cell, why) => (cell, why))
+  expect allowed
+    .map(plan => (plan.pieces(), plan.blockers(), plan.price(board)))
+    .has((pieces, blockers, preview.price))
+}
+
+test "a preview is one of the best plans, in any direction and around a corner" (seed: u32) {
+  var rng = random.new(seed)
+  var board = Board(size, size, crowded_catalog(edit rng))
+  run = long_run(edit rng)
+  for _ in 0..12 {
+    cell = pick(edit rng, run.stops()).cell
+    disturb(edit rng, edit board, cell)
+    preview = Preview(board, run, pick(edit rng, networks), is_one_way: rng.below(4) == 0)
+    check_preview(board, preview)
+    if preview.can_build() and rng.below(3) == 0 { _ = preview.commit(edit board) }
+  }
+}
+
+test "among overlapping crossings, a drag follows those that leave the least to do" (seed: u32) {
+  var rng = random.new(seed)
+  line = long_run(edit rng)
+  board = board_of_crossings(edit rng, line)
+  for start in line.stops() {
+    for end in line.stops() {
+      check_preview(board, Preview(board, Run { ..line, start: start.cell, end: end.cell }, "road"))
+    }
+  }
+}
+
+test "a preview is a best plan on every short row of crossings, water and bare ground" {
+  straight = Piece { name: "straight", network: "road", price: 1, west: :two_way, east: :two_way }
+  ramps = ["bridge", "viaduct"].flat_map(kind => {
+    [Side.east, :west].map(side => Piece { ..straight, span: Span { kind, reach: 3, side } })
+  })
+
+  marks = ramps.size + 2
+  for row in 0..marks.pow(6) {
+    var board = Board(6, 1, ramps + [straight])
+    for x in 0..6 {
+      mark = row / marks.pow(x) % marks
+      if ramps.get(mark) is some(ramp) { board.place(Cell { x, y: 0 }, ramp) }
+      if mark == ramps.size { board.obstruct(Cell { x, y: 0 }) }
+    }
+
+    run = Run { start: Cell { x: 1, y: 0 }, end: Cell { x: 4, y: 0 } }
+    check_preview(board, Preview(board, run, "road"))
+  }
+}
