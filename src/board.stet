@@ -102,7 +102,11 @@ pub fn Board.partner(self, cell: Cell) -> Cell? {
     result is none
   }
 
-  piece = try @piece_at(cell)
+  @partner_for(cell, try @piece_at(cell))
+}
+
+// Returns the end that the piece would pair with, if it stood in this cell.
+internal fn Board.partner_for(self, cell: Cell, piece: Piece) -> Cell? {
   span = try piece.span
   far_cell = try @next_span_end(cell, piece.network, span)
   far = try @piece_at(far_cell)

@@ -122,6 +122,7 @@ fn suits_side(
   if stop.has_side(side) { return brush.is_one_way or opening == :two_way }
 
   // A spare opening mustn't join a line that the player only dragged past.
+  if piece.spans_toward(side) { return board.partner_for(stop.cell, piece) is none }
   is_free_end(board, stop) or not board.would_join(stop.cell, side, piece)
 }
 

@@ -127,3 +127,17 @@ test "a drag that can follow only one of two crossings takes the one that isn't 
   preview = Preview(row_with_viaduct("<.╞>~╡"), along, "road")
   expect preview.can_build() and preview.ghosts.keys() == [cell((1, 0))]
 }
+
+test "an upgrade doesn't open a crossing that the run only passes" {
+  span = Span { kind: "bridge", reach: 4, side: :east }
+  shut = Piece { name: "ramp", network: "road", price: 1, west: :two_way, span }
+  open = Piece { ..shut, north: :two_way, east: :two_way, south: :two_way }
+
+  // If opening it would join the far end, the run bridges over it instead.
+  (picture, is_opened) = each(("... ..╡ ...", false), ("... ... ...", true))
+  var town = board(picture, sample.catalog() + [shut, open])
+  town.place(cell((0, 1)), shut)
+  _ = Preview(town, run((0, 0), (0, 2)), "road").commit(edit town)
+  expect town.piece_at(cell((0, 1))) == if is_opened { open } else { shut }
+  expect town.partner(cell((0, 1))) is none
+}
