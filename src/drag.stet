@@ -22,12 +22,35 @@ pub type Drag {
 
 // Starts a drag where the button went down. With the default tile size, points are simply cells.
 pub fn Drag.new(pressed: Point, tile_size: TileSize = 1) -> Drag {
+  claim is_in_cell(pressed, tile_size, result.run().start)
+    and result.run().end == result.run().start
+  claim result.bend is none and result.origin == pressed and result.tile_size == tile_size
+
   Drag { tile_size, start: cell_at(pressed, tile_size), origin: pressed, pointer: pressed }
 }
 
 // The first clear movement out of the starting cell decides the bend. Going back to that cell lets
 // the player choose again.
 pub fn Drag.move_to(edit self, pointer: Point) {
+  spec is_away = not is_in_cell(pointer, old @tile_size, old @start)
+  spec across = (pointer.x - (old @origin).x).abs()
+  spec down = (pointer.y - (old @origin).y).abs()
+
+  // The run goes from the cell that was pressed to the one under the pointer.
+  claim @run().start == (old self).run().start and is_in_cell(pointer, old @tile_size, @run().end)
+
+  // The corner never jumps to the other side while the pointer is away from the starting cell.
+  claim if is_away and old @bend is some(decided) { @bend == decided and @run().bend == decided }
+
+  // Until then the longer direction goes first, and just a clear movement decides it.
+  claim if is_away and old @bend is none {
+    (@run().bend == :vertical_first) == (down > across)
+      and (@bend is not none) == (across != down and 2 * max(across, down) >= @tile_size)
+  }
+
+  // Coming back undecides it.
+  claim if not is_away and (old self).run().end != @start { @bend is none }
+
   was_away = @end() != @start
   @pointer = pointer
   if @end() != @start {
@@ -42,6 +65,9 @@ pub fn Drag.move_to(edit self, pointer: Point) {
 
 // Moves the corner to the other side, as many games do when a key is pressed.
 pub fn Drag.flip(edit self) {
+  claim @run().bend != (old self).run().bend and @bend is not none
+  claim @run().start == (old self).run().start and @run().end == (old self).run().end
+
   @bend = match @run().bend {
     :horizontal_first => :vertical_first
     :vertical_first => :horizontal_first
@@ -75,4 +101,8 @@ fn distance(a: Int, b: Int) -> i128 { i128(max(a, b)) - i128(min(a, b)) }
 
 fn cell_at(point: Point, tile_size: TileSize) -> Cell {
   Cell { x: point.x.floor_div(tile_size), y: point.y.floor_div(tile_size) }
+}
+
+spec fn is_in_cell(point: Point, tile_size: Int, cell: Cell) -> Bool {
+  0 <= point.x - cell.x * tile_size < tile_size and 0 <= point.y - cell.y * tile_size < tile_size
 }

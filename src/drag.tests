@@ -1,3 +1,5 @@
+import random
+
 // Presses at the first point, and moves through the rest.
 fn dragged(points: [(Int, Int)], tile_size: TileSize = 1) -> Drag {
   var drag = Drag(Point { x: points[0].0, y: points[0].1 }, tile_size)
@@ -45,5 +47,54 @@ test "a run goes from the press to the pointer" (pressed: Point, moves: List<Poi
     drag.move_to(point)
     expect drag.run().start == Cell { x: pressed.x, y: pressed.y }
     expect drag.run().end == Cell { x: point.x, y: point.y }
+  }
+}
+
+// Works out the bend from the pointer's whole path, as NOTES.md describes it.
+fn expected_bend(path: [Point], tile_size: Int) -> Bend {
+  last_home = path.find_last_where(point => is_same_tile(point, path[0], tile_size))
+    else panic("a path starts with its press")
+
+  // Once a decided drag has come back, only what follows its last visit counts.
+  is_restarted = first_clear_move(path[..=last_home], tile_size) is not none
+  rest = path[if is_restarted { last_home } else { 0 }..]
+  to = first_clear_move(rest, tile_size) else rest[rest.size - 1]
+  if (to.y - rest[0].y).abs() > (to.x - rest[0].x).abs() {
+    :vertical_first
+  } else {
+    :horizontal_first
+  }
+}
+
+fn first_clear_move(path: [Point], tile_size: Int) -> Point? {
+  path.first_where(point => {
+    (across, down) = ((point.x - path[0].x).abs(), (point.y - path[0].y).abs())
+    not is_same_tile(point, path[0], tile_size)
+      and across != down
+      and max(across, down) >= tile_size.ceil_div(2)
+  })
+}
+
+fn is_same_tile(a: Point, b: Point, tile_size: Int) -> Bool {
+  a.x.floor_div(tile_size) == b.x.floor_div(tile_size)
+    and a.y.floor_div(tile_size) == b.y.floor_div(tile_size)
+}
+
+test "the bend is the one that the pointer's whole path gives" (seed: u32) {
+  var rng = random.new(seed)
+  for tile_size in 1..=8 {
+    // The pointer stays near, so that it often comes back or moves exactly diagonally.
+    path = List.filled_by(30, _ => {
+      Point {
+        x: rng.below(2 * tile_size + 1) - tile_size,
+        y: rng.below(2 * tile_size + 1) - tile_size,
+      }
+    })
+
+    var drag = Drag(path[0], tile_size)
+    for at in 1..path.size {
+      drag.move_to(path[at])
+      expect drag.run().bend == expected_bend(path[..=at], tile_size)
+    }
   }
 }
