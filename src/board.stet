@@ -1,7 +1,7 @@
 // The grid and what stands on it, and which of its pieces are connected.
 
-import ./connections { distance, ends_span, is_clear, is_connected, is_outside_pairs }
-import ./grid { Cell, Side }
+import ./connections { ends_span, is_clear, is_connected, is_outside_pairs }
+import ./grid { Cell, Side, distance }
 import ./piece { Piece, Span }
 
 // A pair of crossing pieces can pass over or under a spannable obstacle, but not a solid one.

@@ -1,19 +1,8 @@
 // Says what a connection is, and which changes leave every one intact. This is only used by claims.
 
 import ./board { Board }
-import ./grid { Cell, Side, Stop }
+import ./grid { Cell, Side, Stop, distance }
 import ./piece { Piece, Span }
-
-// How many cells lie from `from` to `to` in this direction. It's less than 1 if `to` isn't that
-// way.
-pub spec fn distance(from: Cell, side: Side, to: Cell) -> Int {
-  match side {
-    :north => if to.x == from.x { from.y - to.y } else { 0 }
-    :south => if to.x == from.x { to.y - from.y } else { 0 }
-    :west => if to.y == from.y { from.x - to.x } else { 0 }
-    :east => if to.y == from.y { to.x - from.x } else { 0 }
-  }
-}
 
 // Whether the piece at `from` is connected, by this side, to the piece at `to`.
 pub spec fn is_connected(board: Board, from: Cell, side: Side, to: Cell) -> Bool {

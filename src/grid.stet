@@ -1,5 +1,7 @@
 // The geometry of a tile grid, and of the runs that a drag makes across it.
 
+part proofs/grid
+
 // North is toward smaller y, as on a screen.
 pub table Side | dx: Int | dy: Int {
   north        | 0       | -1
@@ -42,13 +44,31 @@ internal fn Stop.has_side(self, side: Side) -> Bool { @entry == side or @exit ==
 
 internal fn Stop.is_end(self) -> Bool { @entry is none or @exit is none }
 
+// Whether the cell is on one of the run's two legs.
+internal spec fn Run.covers(self, cell: Cell) -> Bool {
+  min(@start.x, @end.x) <= cell.x <= max(@start.x, @end.x)
+    and min(@start.y, @end.y) <= cell.y <= max(@start.y, @end.y)
+    and match @bend {
+      :horizontal_first => cell.y == @start.y or cell.x == @end.x
+      :vertical_first => cell.x == @start.x or cell.y == @end.y
+    }
+}
+
+// How many steps the run takes to reach a cell that it covers.
+internal spec fn Run.position(self, cell: Cell) -> Int {
+  (cell.x - @start.x).abs() + (cell.y - @start.y).abs()
+}
+
 // Lists the run's cells in order.
 pub fn Run.stops(self) -> List<Stop> {
   claim result.size > 0 and result[0].cell == @start and result[result.size - 1].cell == @end
+  claim @has_stops(result)
 
   var stops = List<Stop>(), cell = @start, entry: Side? = none
   loop {
     decreases (@end.x - cell.x).abs() + (@end.y - cell.y).abs()
+    invariant @covers(cell) and @position(cell) == stops.size and entry == @entry_to(cell)
+    invariant every at, stop in stops { @has_stop(stop) and @position(stop.cell) == at }
 
     exit = @heading_from(cell)
     stops.push(Stop { cell, entry, exit })
