@@ -4,6 +4,7 @@ import ./board { Board }
 import ./connections { is_harmless, is_laid }
 import ./grid { Cell, Side, Stop }
 import ./piece { Opening, Piece, Price, Span }
+import ./plans { is_met, meets_need }
 
 // Why a cell prevents building.
 pub table Blocker | message: Str {
@@ -35,8 +36,10 @@ internal fn fit(board: Board, brush: Brush, need: Need) -> Fit {
     board.catalog.get(index) is some(piece)
       and can_lay(piece, brush.network)
       and is_harmless(board, need.stop.cell, piece)
+      and meets_need(piece, brush.network, need)
   }
 
+  claim (result is :keep) == is_met(board, brush.network, need)
   claim if need.span is none and is_laid(board, brush.network, need.stop) { result is :keep }
 
   stop = need.stop

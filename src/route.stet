@@ -4,11 +4,17 @@
 // cover several. So this finds the best route through the first stop, then through the first two,
 // and so on. Each one extends an earlier route by a stop on the ground or by a whole crossing.
 
+part proofs/route
+
 import ./board { Board }
-import ./connections { is_laid }
+import ./connections { ends_span, is_laid }
 import ./fit { Brush, Fit, Need, fit, price_to_lay }
-import ./grid { Cell, Stop }
+import ./grid {
+  Cell, Run, Stop, cell_between, cell_has_stop, distance, next_stop_is_adjacent, stop_is_on_run,
+  straight_between,
+}
 import ./piece { Span }
+import ./plans { is_chain, is_plan, is_step }
 
 // The fields are in order of importance, and less is better. So a run leaves the ground only where
 // it has to, even if a crossing would be cheaper.
@@ -32,6 +38,10 @@ internal fn route(board: Board, brush: Brush, stops: [Stop]) -> List<Need> {
     every need in result { need.span is none and stops.has(need.stop) }
   }
 
+  claim every run: Run {
+    if run.has_stops(stops) { is_plan(board, brush.network, run, result) }
+  }
+
   // For each kind of span, this holds the longest crossing that nothing has cut short so far.
   var longest = spans_of(board, brush).map(span => Crossing { takeoff: 0, span })
   var routes: List<Route> = [Route { cost: Cost {} }]
@@ -40,13 +50,23 @@ internal fn route(board: Board, brush: Brush, stops: [Stop]) -> List<Need> {
       every each in routes { each.is_free() }
     }
 
+    invariant all_land(board, brush.network, stops, routes)
+    invariant every crossing in longest { gets_to(board, brush.network, stops, crossing, at) }
+
     on_ground = fit(board, brush, Need { stop })
     var best = Route { cost: routes[at].cost.plus(board, stop.cell, on_ground) }
-    for edit crossing in longest {
+    for crossing in longest {
       invariant if is_complete { best.is_free() }
+      invariant if best.crossing is some(last) { can_land(board, brush.network, stops, last, at) }
 
       if stop.entry == crossing.span.side.opposite() {
-        try_landing(board, brush, stops[..at + 1], routes, crossing, edit best)
+        try_landing(board, brush, stops, routes, crossing, edit best)
+      }
+    }
+
+    for kind, edit crossing in longest {
+      invariant every each in 0..longest.size {
+        gets_to(board, brush.network, stops, longest[each], if each < kind { at + 1 } else { at })
       }
 
       takeoff = stops[crossing.takeoff].cell
@@ -54,6 +74,16 @@ internal fn route(board: Board, brush: Brush, stops: [Stop]) -> List<Need> {
     }
 
     routes.push(best)
+  }
+
+  prove every run: Run {
+    if run.has_stops(stops) {
+      is_plan(board, brush.network, run, needs_through(routes, stops, stops.size))
+    }
+  } by {
+    routes_give_plans(board, brush.network, run, stops, routes, stops.size)
+    stop_is_on_run(run, stops, 0)
+    stop_is_on_run(run, stops, stops.size - 1)
   }
 
   needs_of(routes, stops)
@@ -85,7 +115,7 @@ fn is_paired(board: Board, brush: Brush, cell: Cell, span: Span) -> Bool {
     and board.partner(cell) is not none
 }
 
-// Improves on `best`, if it can, with a crossing that lands on the last of the stops.
+// Improves on `best`, if it can, with a crossing that lands on the first stop that has no route.
 fn try_landing(
   board: Board,
   brush: Brush,
@@ -95,9 +125,13 @@ fn try_landing(
   edit best: Route,
 ) {
   claim if (old best).is_free() and every each in routes { each.is_free() } { best.is_free() }
+  claim best == old best
+    or (best.crossing is some(last)
+      and last.span == longest.span
+      and longest.takeoff <= last.takeoff < routes.size - 1 <= last.takeoff + last.span.reach + 1)
 
   span = longest.span
-  landing = stops.size - 1
+  landing = routes.size - 1
   for takeoff in reverse max(longest.takeoff, landing - span.reach - 1)..landing {
     var cost = routes[takeoff].cost
     cost.distance_spanned += landing - takeoff
@@ -132,9 +166,13 @@ fn needs_of(routes: [Route], stops: [Stop]) -> List<Need> {
     every need in result { need.span is none and stops.has(need.stop) }
   }
 
+  claim result == needs_through(routes, stops, stops.size)
+
   var needs = List<Need>(), left = stops.size
   while left > 0 {
     decreases left
+    invariant needs_through(routes, stops, stops.size)
+      == needs_through(routes, stops, left) + needs.reversed()
 
     if routes[left].crossing is some(crossing) {
       needs.push(Need { stop: stops[left - 1], span: crossing.span.reversed() })

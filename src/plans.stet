@@ -1,0 +1,59 @@
+// Says what a route has to be like for its pieces to join up. This is only used by claims.
+
+import ./board { Board }
+import ./connections { is_clear }
+import ./fit { Need }
+import ./grid { Run, distance }
+import ./piece { Piece }
+
+// Whether the needs go along the run from its start to its end, and skip only what they span.
+pub spec fn is_plan(board: Board, network: Str, run: Run, needs: [Need]) -> Bool {
+  opaque
+
+  needs.size > 0
+    and needs[0].stop.cell == run.start
+    and needs[needs.size - 1].stop.cell == run.end
+    and is_chain(board, network, run, needs)
+}
+
+pub spec fn is_chain(board: Board, network: Str, run: Run, needs: [Need]) -> Bool {
+  (every need in needs { run.covers(need.stop.cell) })
+    and (every at in 1..needs.size { is_step(board, network, needs[at - 1], needs[at]) })
+    and every later in 0..needs.size {
+      every at in 0..later {
+        run.position(needs[at].stop.cell) < run.position(needs[later].stop.cell)
+      }
+    }
+}
+
+// Whether any two pieces that met these needs would be connected.
+pub spec fn is_step(board: Board, network: Str, from: Need, to: Need) -> Bool {
+  opaque
+
+  side = from.stop.exit else return false
+  length = distance(from.stop.cell, side, to.stop.cell)
+  to.stop.entry == side.opposite()
+    and if from.span is some(span) and span.side == side {
+      to.span == span.reversed()
+        and 1 <= length <= span.reach + 1
+        and is_clear(board, from.stop.cell, network, span, length)
+    } else {
+      length == 1 and to.span?.side != side.opposite()
+    }
+}
+
+// Whether the piece lets the run in and out, and leaves the ground just where it's asked to.
+pub spec fn meets_need(piece: Piece, network: Str, need: Need) -> Bool {
+  piece.network == network
+    and (if need.stop.entry is some(side) { piece.opening(side).takes_in })
+    and (if need.stop.exit is some(side) { piece.opening(side).gives_out })
+    and if need.span is none {
+      if piece.span is some(span) { need.stop.entry != span.side and need.stop.exit != span.side }
+    } else {
+      piece.span == need.span
+    }
+}
+
+pub spec fn is_met(board: Board, network: Str, need: Need) -> Bool {
+  board.piece_at(need.stop.cell) is some(piece) and meets_need(piece, network, need)
+}
