@@ -136,7 +136,7 @@ proof fn connection_survives(before: Board, after: Board, from: Cell, side: Side
   }
 }
 
-proof fn connection_is_mutual(board: Board, from: Cell, side: Side, to: Cell) {
+pub proof fn connection_is_mutual(board: Board, from: Cell, side: Side, to: Cell) {
   require is_connected(board, from, side, to)
 
   claim is_connected(board, to, side.opposite(), from)

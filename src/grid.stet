@@ -62,7 +62,7 @@ internal spec fn Run.position(self, cell: Cell) -> Int {
 // Lists the run's cells in order.
 pub fn Run.stops(self) -> List<Stop> {
   claim result.size > 0 and result[0].cell == @start and result[result.size - 1].cell == @end
-  claim @has_stops(result)
+  claim @has_stops(result) and every stop in result { @covers(stop.cell) }
 
   var stops = List<Stop>(), cell = @start, entry: Side? = none
   loop {

@@ -1,9 +1,10 @@
 // Says what a route has to be like for its pieces to join up. This is only used by claims.
 
 import ./board { Board }
+import ./complete { direction, is_path, leads }
 import ./connections { is_clear }
 import ./fit { Need }
-import ./grid { Run, distance }
+import ./grid { Cell, Run, cell_between, distance }
 import ./piece { Piece }
 
 // Whether the needs go along the run from its start to its end, and skip only what they span.
@@ -56,4 +57,67 @@ pub spec fn meets_need(piece: Piece, network: Str, need: Need) -> Bool {
 
 pub spec fn is_met(board: Board, network: Str, need: Need) -> Bool {
   board.piece_at(need.stop.cell) is some(piece) and meets_need(piece, network, need)
+}
+
+pub spec fn has_need(needs: [Need], cell: Cell) -> Bool {
+  any need in needs { need.stop.cell == cell }
+}
+
+// A plan leads from end to end once its needs are met, as long as nothing else has changed.
+pub proof fn met_plan_is_path(before: Board, after: Board, network: Str, run: Run, needs: [Need]) {
+  require is_plan(before, network, run, needs), every need in needs { is_met(after, network, need) }
+  require every cell: Cell {
+    has_need(needs, cell) or after.piece_at(cell) == before.piece_at(cell)
+  }
+
+  claim is_path(after, network, run, needs.map(need => need.stop.cell))
+
+  prove every at in 1..needs.size {
+    leads(after, network, needs[at - 1].stop.cell, needs[at].stop.cell)
+  } by {
+    prove every cell: Cell {
+      if run.position(needs[at - 1].stop.cell)
+          < run.position(cell)
+          < run.position(needs[at].stop.cell) {
+        not has_need(needs, cell)
+      }
+    }
+
+    met_step_leads(before, after, network, run, needs[at - 1], needs[at])
+  }
+}
+
+proof fn met_step_leads(
+  before: Board,
+  after: Board,
+  network: Str,
+  run: Run,
+  near: Need,
+  far: Need,
+) {
+  spec from = near.stop.cell
+  spec to = far.stop.cell
+
+  require run.covers(from), run.covers(to), run.position(from) < run.position(to)
+  require is_step(before, network, near, far),
+    is_met(after, network, near),
+    is_met(after, network, far)
+  require every cell: Cell {
+    if run.position(from) < run.position(cell) < run.position(to) {
+      after.piece_at(cell) == before.piece_at(cell)
+    }
+  }
+
+  claim leads(after, network, from, to)
+
+  if near.stop.exit is some(side) {
+    prove direction(from, to) == side
+    prove every cell: Cell {
+      if 0 < distance(from, side, cell) < distance(from, side, to) {
+        after.piece_at(cell) == before.piece_at(cell)
+      }
+    } by {
+      cell_between(run, from, side, to, cell)
+    }
+  }
 }

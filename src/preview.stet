@@ -1,10 +1,14 @@
 // Shows what a run would build, and builds it.
 
+part proofs/preview
+
 import ./board { Board }
+import ./complete { is_complete, is_main_part, main_part_survives }
 import ./connections { harmless_changes_keep_connections, is_harmless, is_laid, keeps_connections }
-import ./fit { Blocker, Brush, fit, price_to_lay }
+import ./fit { Blocker, Brush, Need, fit, price_to_lay }
 import ./grid { Cell, Run }
 import ./piece { Piece, Price }
+import ./plans { has_need, is_met, is_plan, meets_need, met_plan_is_path }
 import ./route { route }
 import ./trim { trim }
 
@@ -39,6 +43,13 @@ pub fn Preview.new(board: Board, run: Run, network: Str, is_one_way: Bool = fals
     }
   }
 
+  // If nothing blocks the run, its ghosts are all that it takes to complete it.
+  claim every after: Board {
+    if result.can_build() and is_built(board, result.ghosts, after) {
+      is_complete(after, network, run)
+    }
+  }
+
   var preview = Preview { run, network, is_one_way }
   for cell in [run.start, run.end] {
     if not board.has(cell) { preview.blockers[cell] = :off_board }
@@ -47,8 +58,19 @@ pub fn Preview.new(board: Board, run: Run, network: Str, is_one_way: Bool = fals
   if not preview.can_build() { return preview }
 
   brush = Brush(board.catalog, network, is_one_way)
-  stops = trim(board, brush, run).stops()
-  for need in route(board, brush, stops) {
+  part = trim(board, brush, run)
+  stops = part.stops()
+  needs = route(board, brush, stops)
+  prove is_plan(board, network, part, needs)
+  for at, need in needs {
+    invariant every cell, _ in preview.ghosts {
+      any done in 0..at { needs[done].stop.cell == cell }
+    }
+
+    invariant if preview.can_build() {
+      every done in 0..at { is_answered(board, network, preview.ghosts, needs[done]) }
+    }
+
     invariant preview.price == 0
     invariant if every stop in stops { is_laid(board, network, stop) } {
       preview.can_build() and preview.ghosts.is_empty()
@@ -57,11 +79,20 @@ pub fn Preview.new(board: Board, run: Run, network: Str, is_one_way: Bool = fals
     invariant every cell, ghost in preview.ghosts { is_sound(board, network, cell, ghost) }
 
     cell = need.stop.cell
+    prove every done in 0..at { needs[done].stop.cell != cell }
     match fit(board, brush, need) {
       :keep => {}
       :lay(index) => preview.ghosts[cell] = ghost_of(board, cell, board.catalog[index])
       :blocked(blocker) => preview.blockers[cell] = blocker
     }
+  }
+
+  prove every after: Board {
+    if preview.can_build() and is_built(board, preview.ghosts, after) {
+      is_complete(after, network, run)
+    }
+  } by {
+    ghosts_complete_run(board, network, run, part, needs, preview.ghosts, after)
   }
 
   for _, ghost in preview.ghosts { preview.price += ghost.price }
@@ -76,6 +107,13 @@ spec fn is_sound(board: Board, network: Str, cell: Cell, ghost: Ghost) -> Bool {
     and is_harmless(board, cell, ghost.piece)
     and ghost.replaces == board.piece_at(cell)
     and ghost.price == max(ghost.piece.price - (ghost.replaces?.price else 0), 0)
+}
+
+// Whether one board has the pieces of the other, with the ghosts laid.
+spec fn is_built(before: Board, ghosts: Map<Cell, Ghost>, after: Board) -> Bool {
+  every cell: Cell {
+    after.piece_at(cell) == (ghosts.get(cell)?.piece else before.piece_at(cell))
+  }
 }
 
 fn ghost_of(board: Board, cell: Cell, piece: Piece) -> Ghost {
@@ -98,6 +136,9 @@ CommitError is Shown {
 pub fn Preview.commit(self, edit board: Board) -> Int fails CommitError {
   // No connection is broken, or changes its flow.
   claim keeps_connections(old board, board)
+
+  // A run that's paid for is connected from end to end, in the direction that it was dragged.
+  claim if succeeds { is_complete(board, @network, @run) }
 
   // The board gets exactly the ghosts, and the price is the one that was shown.
   claim if succeeds {

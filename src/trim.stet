@@ -1,9 +1,12 @@
 // A drag may start or stop partway along a crossing that's already there. That part of it is
 // complete, and isn't a request to build on the ground below.
 
+part proofs/trim
+
 import ./board { Board }
+import ./complete { is_main_part, is_spanned }
 import ./fit { Brush, fit }
-import ./grid { Cell, Run, Side }
+import ./grid { Cell, Run, Side, Stop }
 import ./route { route }
 
 // Shortens the run to the end of any such crossing that it passes through. Crossings of different
@@ -14,44 +17,79 @@ internal fn trim(board: Board, brush: Brush, run: Run) -> Run {
     result == run
   }
 
-  starts = trim_start(board, brush.network, run)
-  var choices = starts.flat_map(choice => trim_end(board, brush.network, choice))
+  claim is_main_part(board, brush.network, run, result)
 
-  // The start's crossing may pass over the way onto the end's, and then either can be followed.
-  if starts != [run] {
-    for shorter in trim_end(board, brush.network, run) {
-      for choice in trim_start(board, brush.network, shorter) { choices.push_unique(choice) }
-    }
-  }
-
+  choices = trimmings(board, brush.network, run)
   if choices is [only] { return only }
   choices.min_by(choice => work_left(board, brush, choice)) else panic("there's always a choice")
 }
 
+// Lists each way of shortening the run.
+fn trimmings(board: Board, network: Str, run: Run) -> List<Run> {
+  claim every choice in result { is_main_part(board, network, run, choice) }
+
+  proof trims_combine(board, network, run)
+  starts = trim_start(board, network, run)
+  var choices = starts.flat_map(choice => trim_end(board, network, choice))
+  prove every choice in choices { is_main_part(board, network, run, choice) }
+  if starts == [run] { return choices }
+
+  // The start's crossing may pass over the way onto the end's, and then either can be followed.
+  for shorter in trim_end(board, network, run) {
+    invariant every each in choices { is_main_part(board, network, run, each) }
+
+    for choice in trim_start(board, network, shorter) {
+      invariant every each in choices { is_main_part(board, network, run, each) }
+
+      choices.push_unique(choice)
+    }
+  }
+
+  choices
+}
+
 // Lists the run from the far end of each crossing that it starts along, or else the whole run.
 fn trim_start(board: Board, network: Str, run: Run) -> List<Run> {
-  if board.piece_at(run.start)?.network == network { return [run] }
-  landings = run.stops().filter(stop => {
-    stop.entry is some(side)
-      and far_end(board, network, stop.cell, side) is some(takeoff)
-      and run.start.is_between(takeoff, stop.cell)
-      and flows(board, takeoff, stop.cell)
-  })
+  claim every choice in result { is_start_choice(board, network, run, choice) }
 
+  if board.piece_at(run.start)?.network == network { return [run] }
+  stops = run.stops()
+  landings = stops.filter(stop => lands_past(board, network, run.start, stop))
   if landings.is_empty() { [run] } else { landings.map(stop => Run { ..run, start: stop.cell }) }
 }
 
 // Lists the run up to the near end of each crossing that it stops along, or else the whole run.
 fn trim_end(board: Board, network: Str, run: Run) -> List<Run> {
-  if board.piece_at(run.end)?.network == network { return [run] }
-  takeoffs = run.stops().filter(stop => {
-    stop.exit is some(side)
-      and far_end(board, network, stop.cell, side) is some(landing)
-      and run.end.is_between(stop.cell, landing)
-      and flows(board, stop.cell, landing)
-  })
+  claim every choice in result { is_end_choice(board, network, run, choice) }
 
+  if board.piece_at(run.end)?.network == network { return [run] }
+  stops = run.stops()
+  takeoffs = stops.filter(stop => takes_off_before(board, network, run.end, stop))
   if takeoffs.is_empty() { [run] } else { takeoffs.map(stop => Run { ..run, end: stop.cell }) }
+}
+
+// Whether the run comes in to this stop by a crossing that passes its start.
+fn lands_past(board: Board, network: Str, start: Cell, stop: Stop) -> Bool {
+  claim if result and board.piece_at(start)?.network != network {
+    any takeoff: Cell { is_spanned(board, network, takeoff, start, stop.cell) }
+  }
+
+  stop.entry is some(side)
+    and far_end(board, network, stop.cell, side) is some(takeoff)
+    and start.is_between(takeoff, stop.cell)
+    and flows(board, takeoff, stop.cell)
+}
+
+// Whether the run leaves this stop by a crossing that passes its end.
+fn takes_off_before(board: Board, network: Str, end: Cell, stop: Stop) -> Bool {
+  claim if result and board.piece_at(end)?.network != network {
+    any landing: Cell { is_spanned(board, network, stop.cell, end, landing) }
+  }
+
+  stop.exit is some(side)
+    and far_end(board, network, stop.cell, side) is some(landing)
+    and end.is_between(stop.cell, landing)
+    and flows(board, stop.cell, landing)
 }
 
 // Counts the run's blockers, and then the pieces that it would lay.

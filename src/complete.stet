@@ -1,0 +1,114 @@
+// Says what it means for a run to be complete. This is only used by claims.
+
+import ./board { Board }
+import ./connections { connection_is_mutual, is_connected, keeps_connections }
+import ./grid { Cell, Run, Side, distance }
+
+// Whether the network leads along the run from end to end, in the direction that it was dragged.
+pub spec fn is_complete(board: Board, network: Str, run: Run) -> Bool {
+  opaque
+
+  any part: Run {
+    any path: List<Cell> {
+      is_main_part(board, network, run, part) and is_path(board, network, part, path)
+    }
+  }
+}
+
+// Whether these cells hold the network's pieces, and each leads to the next, from the run's start
+// to its end.
+pub spec fn is_path(board: Board, network: Str, run: Run, path: [Cell]) -> Bool {
+  opaque
+
+  path.size > 0
+    and path[0] == run.start
+    and path[path.size - 1] == run.end
+    and (every cell in path {
+      run.covers(cell) and board.piece_at(cell)?.network == network
+    })
+    and every at in 1..path.size {
+      run.position(path[at - 1]) < run.position(path[at])
+        and leads(board, network, path[at - 1], path[at])
+    }
+}
+
+// Whether the part is the whole run, apart from an end that's partway along a crossing.
+pub spec fn is_main_part(board: Board, network: Str, run: Run, part: Run) -> Bool {
+  opaque
+
+  part.bend == run.bend
+    and run.covers(part.start)
+    and run.covers(part.end)
+    and run.position(part.start) <= run.position(part.end)
+    and (part.start == run.start
+      or any takeoff: Cell { is_spanned(board, network, takeoff, run.start, part.start) })
+    and (part.end == run.end
+      or any landing: Cell { is_spanned(board, network, part.end, run.end, landing) })
+}
+
+// Whether a crossing leads past the cell, and the network has no piece of its own there.
+pub spec fn is_spanned(
+  board: Board,
+  network: Str,
+  takeoff: Cell,
+  cell: Cell,
+  landing: Cell,
+) -> Bool {
+  opaque
+
+  side = direction(takeoff, landing)
+  leads(board, network, takeoff, landing)
+    and 0 < distance(takeoff, side, cell) < distance(takeoff, side, landing)
+    and board.piece_at(cell)?.network != network
+}
+
+// Whether two of the network's pieces are connected, and something can flow from the first to the
+// second.
+pub spec fn leads(board: Board, network: Str, from: Cell, to: Cell) -> Bool {
+  opaque
+
+  near = board.piece_at(from) else return false
+  far = board.piece_at(to) else return false
+  side = direction(from, to)
+  near.network == network
+    and is_connected(board, from, side, to)
+    and near.opening(side) is :outlet | :two_way
+    and far.opening(side.opposite()) is :inlet | :two_way
+}
+
+// The side of `from` that faces a cell in its row or column.
+pub spec fn direction(from: Cell, to: Cell) -> Side {
+  if to.y < from.y {
+    :north
+  } else if to.y > from.y {
+    :south
+  } else if to.x < from.x {
+    :west
+  } else {
+    :east
+  }
+}
+
+pub proof fn main_part_survives(before: Board, after: Board, network: Str, run: Run, part: Run) {
+  require is_main_part(before, network, run, part), keeps_connections(before, after)
+  require every cell: Cell {
+    part.covers(cell) or after.piece_at(cell) == before.piece_at(cell)
+  }
+
+  claim is_main_part(after, network, run, part)
+
+  prove part.start == run.start or not part.covers(run.start)
+  prove part.end == run.end or not part.covers(run.end)
+  prove every from: Cell {
+    every cell: Cell {
+      every to: Cell {
+        if is_spanned(before, network, from, cell, to) and not part.covers(cell) {
+          is_spanned(after, network, from, cell, to)
+        }
+      }
+    }
+  } by {
+    connection_is_mutual(before, from, direction(from, to), to)
+    prove leads(after, network, from, to)
+  }
+}
