@@ -9,10 +9,14 @@ pub spec fn is_complete(board: Board, network: Str, run: Run) -> Bool {
   opaque
 
   any part: Run {
-    any path: List<Cell> {
-      is_main_part(board, network, run, part) and is_path(board, network, part, path)
-    }
+    is_main_part(board, network, run, part) and is_joined(board, network, part)
   }
+}
+
+pub spec fn is_joined(board: Board, network: Str, run: Run) -> Bool {
+  opaque
+
+  any path: List<Cell> { is_path(board, network, run, path) }
 }
 
 // Whether these cells hold the network's pieces, and each leads to the next, from the run's start

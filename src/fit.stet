@@ -4,7 +4,7 @@ import ./board { Board }
 import ./connections { is_harmless, is_laid }
 import ./grid { Cell, Side, Stop }
 import ./piece { Opening, Piece, Price, Span }
-import ./plans { is_met, meets_need }
+import ./plans { cuts_nothing, is_met, meets_need }
 
 // Why a cell prevents building.
 pub table Blocker | message: Str {
@@ -39,6 +39,7 @@ internal fn fit(board: Board, brush: Brush, need: Need) -> Fit {
       and meets_need(piece, brush.network, need)
   }
 
+  claim result is :blocked(_) or cuts_nothing(board, brush.network, need)
   claim (result is :keep) == is_met(board, brush.network, need)
   claim if need.span is none and is_laid(board, brush.network, need.stop) { result is :keep }
 

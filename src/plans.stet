@@ -2,7 +2,7 @@
 
 import ./board { Board }
 import ./complete { direction, is_path, leads }
-import ./connections { is_clear }
+import ./connections { is_clear, is_connected, is_outside_pairs }
 import ./fit { Need }
 import ./grid { Cell, Run, cell_between, distance }
 import ./piece { Piece }
@@ -57,6 +57,24 @@ pub spec fn meets_need(piece: Piece, network: Str, need: Need) -> Bool {
 
 pub spec fn is_met(board: Board, network: Str, need: Need) -> Bool {
   board.piece_at(need.stop.cell) is some(piece) and meets_need(piece, network, need)
+}
+
+pub spec fn all_met(board: Board, network: Str, needs: [Need]) -> Bool {
+  every need in needs { is_met(board, network, need) }
+}
+
+// Whether the need can be met without taking a span away, cutting a line or splitting a pair.
+pub spec fn cuts_nothing(board: Board, network: Str, need: Need) -> Bool {
+  opaque
+
+  cell = need.stop.cell
+  if need.span is some(span) {
+    (board.piece_at(cell) is some(piece) and piece.network == network and piece.span == span)
+      or (is_outside_pairs(board, cell, network, span)
+        and every to: Cell { not is_connected(board, cell, span.side, to) })
+  } else {
+    if board.piece_at(cell)?.span is some(own) { need.stop.exit != own.side }
+  }
 }
 
 pub spec fn has_need(needs: [Need], cell: Cell) -> Bool {

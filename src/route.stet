@@ -4,17 +4,18 @@
 // cover several. So this finds the best route through the first stop, then through the first two,
 // and so on. Each one extends an earlier route by a stop on the ground or by a whole crossing.
 
-part proofs/route
+part proofs/followed, proofs/route
 
 import ./board { Board }
-import ./connections { ends_span, is_laid }
+import ./complete { direction, is_joined, is_path, leads }
+import ./connections { ends_span, is_connected, is_laid }
 import ./fit { Brush, Fit, Need, fit, price_to_lay }
 import ./grid {
   Cell, Run, Stop, cell_between, cell_has_stop, distance, next_stop_is_adjacent, stop_is_on_run,
   straight_between,
 }
 import ./piece { Span }
-import ./plans { is_chain, is_plan, is_step }
+import ./plans { all_met, cuts_nothing, is_chain, is_met, is_plan, is_step }
 
 // The fields are in order of importance, and less is better. So a run leaves the ground only where
 // it has to, even if a crossing would be cheaper.
@@ -42,54 +43,112 @@ internal fn route(board: Board, brush: Brush, stops: [Stop]) -> List<Need> {
     if run.has_stops(stops) { is_plan(board, brush.network, run, result) }
   }
 
+  // A run that's already joined up needs only what's there.
+  claim every run: Run {
+    if run.has_stops(stops) and is_joined(board, brush.network, run) {
+      all_met(board, brush.network, result)
+    }
+  }
+
   // For each kind of span, this holds the longest crossing that nothing has cut short so far.
-  var longest = spans_of(board, brush).map(span => Crossing { takeoff: 0, span })
+  spans = spans_of(board, brush)
+  var longest = spans.map(span => Crossing { takeoff: 0, span })
   var routes: List<Route> = [Route { cost: Cost {} }]
-  for at, stop in stops {
+  for at in 0..stops.size {
     invariant if is_complete {
       every each in routes { each.is_free() }
     }
 
+    invariant routes.size == at + 1 and every each in routes { each.cost.blockers >= 0 }
     invariant all_land(board, brush.network, stops, routes)
-    invariant every crossing in longest { gets_to(board, brush.network, stops, crossing, at) }
-
-    on_ground = fit(board, brush, Need { stop })
-    var best = Route { cost: routes[at].cost.plus(board, stop.cell, on_ground) }
-    for crossing in longest {
-      invariant if is_complete { best.is_free() }
-      invariant if best.crossing is some(last) { can_land(board, brush.network, stops, last, at) }
-
-      if stop.entry == crossing.span.side.opposite() {
-        try_landing(board, brush, stops, routes, crossing, edit best)
-      }
+    invariant all_weigh_blockers(board, brush.network, stops, routes)
+    invariant longest.size == spans.size and every kind, crossing in longest {
+      crossing.span == spans[kind] and is_longest(board, brush.network, stops, crossing, at)
     }
 
-    for kind, edit crossing in longest {
-      invariant every each in 0..longest.size {
-        gets_to(board, brush.network, stops, longest[each], if each < kind { at + 1 } else { at })
-      }
-
-      takeoff = stops[crossing.takeoff].cell
-      if not can_pass(board, brush, takeoff, stop, crossing.span) { crossing.takeoff = at }
-    }
-
+    best = next_route(board, brush, stops, routes, longest)
+    proof routes_grow(board, brush.network, stops, routes, best)
     routes.push(best)
-  }
+    for done, edit crossing in longest {
+      invariant longest.size == spans.size and every kind, each in longest {
+        each.span == spans[kind]
+          and is_longest(board, brush.network, stops, each, if kind < done { at + 1 } else { at })
+      }
 
-  prove every run: Run {
-    if run.has_stops(stops) {
-      is_plan(board, brush.network, run, needs_through(routes, stops, stops.size))
+      crossing.pass(board, brush, stops, at)
     }
-  } by {
-    routes_give_plans(board, brush.network, run, stops, routes, stops.size)
-    stop_is_on_run(run, stops, 0)
-    stop_is_on_run(run, stops, stops.size - 1)
   }
 
+  proof best_route_is_plan(board, brush.network, stops, routes)
+  proof best_route_follows_path(board, brush.network, stops, routes)
   needs_of(routes, stops)
 }
 
+// Finds the best route through the first stop that has none.
+fn next_route(
+  board: Board,
+  brush: Brush,
+  stops: [Stop],
+  routes: [Route],
+  longest: [Crossing],
+) -> Route {
+  proved require 0 < routes.size <= stops.size, every each in routes { each.cost.blockers >= 0 }
+  proved require every crossing in longest {
+    is_longest(board, brush.network, stops, crossing, routes.size - 1)
+  }
+
+  proved require has_every_span(board, brush.network, longest.map(crossing => crossing.span))
+
+  claim if result.crossing is some(last) {
+    can_land(board, brush.network, stops, last, routes.size - 1)
+  }
+
+  claim counts_blockers(board, brush.network, stops, routes, result)
+  claim avoids_blockers(board, brush.network, stops, routes, result)
+  claim if is_laid(board, brush.network, stops[routes.size - 1])
+      and every each in routes { each.is_free() } {
+    result.is_free()
+  }
+
+  at = routes.size - 1
+  stop = stops[at]
+  on_ground = fit(board, brush, Need { stop })
+  var best = Route { cost: routes[at].cost.plus(board, stop.cell, on_ground) }
+  spec first = best
+  for tried, crossing in longest {
+    invariant if first.is_free() and every each in routes { each.is_free() } { best.is_free() }
+    invariant if best.crossing is some(last) { can_land(board, brush.network, stops, last, at) }
+    invariant counts_blockers(board, brush.network, stops, routes, best)
+    invariant 0 <= best.cost.blockers <= first.cost.blockers
+    invariant every built in longest[..tried] {
+      if built.takeoff < at
+          and is_bridge(board, brush.network, stops, built, at)
+          and routes[built.takeoff].is_open() {
+        best.is_open()
+      }
+    }
+
+    if stop.entry == crossing.span.side.opposite() {
+      try_landing(board, brush, stops, routes, crossing, edit best)
+    }
+  }
+
+  proof bridges_are_longest(board, brush.network, stops, longest, at)
+  best
+}
+
+// Carries the crossing past a stop, or else starts it again from there.
+fn Crossing.pass(edit self, board: Board, brush: Brush, stops: [Stop], at: Size) {
+  proved require at < stops.size, is_longest(board, brush.network, stops, self, at)
+
+  claim @span == old @span and is_longest(board, brush.network, stops, self, at + 1)
+
+  if not can_pass(board, brush, stops[@takeoff].cell, stops[at], @span) { @takeoff = at }
+}
+
 fn spans_of(board: Board, brush: Brush) -> List<Span> {
+  claim has_every_span(board, brush.network, result)
+
   var spans = List<Span>()
   for piece in board.catalog {
     if piece.network == brush.network and piece.span is some(span) { spans.push_unique(span) }
@@ -124,6 +183,15 @@ fn try_landing(
   longest: Crossing,
   edit best: Route,
 ) {
+  proved require 0 < routes.size <= stops.size, every each in routes { each.cost.blockers >= 0 }
+  proved require counts_blockers(board, brush.network, stops, routes, best)
+
+  claim counts_blockers(board, brush.network, stops, routes, best)
+  claim best.cost.blockers <= (old best).cost.blockers
+  claim if is_bridge(board, brush.network, stops, longest, routes.size - 1) {
+    best.cost.blockers <= routes[longest.takeoff].cost.blockers
+  }
+
   claim if (old best).is_free() and every each in routes { each.is_free() } { best.is_free() }
   claim best == old best
     or (best.crossing is some(last)
@@ -133,6 +201,13 @@ fn try_landing(
   span = longest.span
   landing = routes.size - 1
   for takeoff in reverse max(longest.takeoff, landing - span.reach - 1)..landing {
+    invariant counts_blockers(board, brush.network, stops, routes, best)
+    invariant best.cost.blockers <= (old best).cost.blockers
+    invariant if is_bridge(board, brush.network, stops, longest, landing)
+        and takeoff <= longest.takeoff {
+      best.cost.blockers <= routes[longest.takeoff].cost.blockers
+    }
+
     var cost = routes[takeoff].cost
     cost.distance_spanned += landing - takeoff
     if cost >= best.cost { continue }  // This spares nearly every call of `fit`.

@@ -133,3 +133,17 @@ proof fn routes_give_plans(
     }
   }
 }
+
+proof fn best_route_is_plan(board: Board, network: Str, stops: [Stop], routes: [Route]) {
+  require all_land(board, network, stops, routes), routes.size == stops.size + 1
+
+  claim every run: Run {
+    if run.has_stops(stops) {
+      is_plan(board, network, run, needs_through(routes, stops, stops.size))
+    }
+  } by {
+    routes_give_plans(board, network, run, stops, routes, stops.size)
+    stop_is_on_run(run, stops, 0)
+    stop_is_on_run(run, stops, stops.size - 1)
+  }
+}
