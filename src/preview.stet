@@ -3,12 +3,12 @@
 part proofs/preview
 
 import ./board { Board }
-import ./complete { is_complete, is_main_part, main_part_survives }
+import ./complete { direction, is_complete, is_main_part, is_path, leads, main_part_survives }
 import ./connections { harmless_changes_keep_connections, is_harmless, is_laid, keeps_connections }
 import ./fit { Blocker, Brush, Need, fit, price_to_lay }
-import ./grid { Cell, Run }
+import ./grid { Cell, Run, Stop, next_stop_is_adjacent, stop_is_on_run }
 import ./piece { Piece, Price }
-import ./plans { has_need, is_met, is_plan, meets_need, met_plan_is_path }
+import ./plans { all_met, has_need, is_met, is_plan, meets_need, met_plan_is_path }
 import ./route { route }
 import ./trim { trim }
 
@@ -36,7 +36,12 @@ pub fn Preview.new(board: Board, run: Run, network: Str, is_one_way: Bool = fals
   claim result.price == result.ghosts.values().sum(ghost => ghost.price)
   claim every cell, ghost in result.ghosts { is_sound(board, network, cell, ghost) }
 
-  // A run that's already complete on the ground changes nothing and costs nothing.
+  // A run that's already complete changes nothing and costs nothing.
+  claim if is_complete(board, network, run) {
+    result.can_build() and result.ghosts.is_empty() and result.price == 0
+  }
+
+  // That includes any run whose every cell lets it through on the ground.
   claim if run.stops() returns stops {
     if every stop in stops { is_laid(board, network, stop) } {
       result.can_build() and result.ghosts.is_empty() and result.price == 0
@@ -50,6 +55,15 @@ pub fn Preview.new(board: Board, run: Run, network: Str, is_one_way: Bool = fals
     }
   }
 
+  proof complete_run_is_on_board(board, network, run)
+  prove every laid: List<Stop> {
+    if run.has_stops(laid) and every stop in laid { is_laid(board, network, stop) } {
+      is_complete(board, network, run)
+    }
+  } by {
+    laid_run_is_complete(board, network, run, laid)
+  }
+
   var preview = Preview { run, network, is_one_way }
   for cell in [run.start, run.end] {
     if not board.has(cell) { preview.blockers[cell] = :off_board }
@@ -59,8 +73,7 @@ pub fn Preview.new(board: Board, run: Run, network: Str, is_one_way: Bool = fals
 
   brush = Brush(board.catalog, network, is_one_way)
   part = trim(board, brush, run)
-  stops = part.stops()
-  needs = route(board, brush, stops)
+  needs = route(board, brush, part.stops())
   prove is_plan(board, network, part, needs)
   for at, need in needs {
     invariant every cell, _ in preview.ghosts {
@@ -72,7 +85,7 @@ pub fn Preview.new(board: Board, run: Run, network: Str, is_one_way: Bool = fals
     }
 
     invariant preview.price == 0
-    invariant if every stop in stops { is_laid(board, network, stop) } {
+    invariant if all_met(board, network, needs) {
       preview.can_build() and preview.ghosts.is_empty()
     }
 

@@ -4,20 +4,18 @@
 part proofs/trim
 
 import ./board { Board }
-import ./complete { is_main_part, is_spanned }
+import ./complete { direction, is_complete, is_joined, is_main_part, is_spanned, leads }
+import ./connections { connection_is_mutual }
 import ./fit { Brush, fit }
-import ./grid { Cell, Run, Side, Stop }
+import ./grid { Cell, Run, Side, Stop, cell_has_stop, straight_between, stop_is_on_run }
+import ./plans { all_met, is_met, met_plan_is_path }
 import ./route { route }
 
 // Shortens the run to the end of any such crossing that it passes through. Crossings of different
 // kinds can overlap, and then it follows those that leave the least to do.
 internal fn trim(board: Board, brush: Brush, run: Run) -> Run {
-  claim if board.piece_at(run.start)?.network == brush.network
-      and board.piece_at(run.end)?.network == brush.network {
-    result == run
-  }
-
   claim is_main_part(board, brush.network, run, result)
+  claim if is_complete(board, brush.network, run) { is_joined(board, brush.network, result) }
 
   choices = trimmings(board, brush.network, run)
   if choices is [only] { return only }
@@ -28,18 +26,38 @@ internal fn trim(board: Board, brush: Brush, run: Run) -> Run {
 fn trimmings(board: Board, network: Str, run: Run) -> List<Run> {
   claim every choice in result { is_main_part(board, network, run, choice) }
 
+  claim every part: Run {
+    if is_main_part(board, network, run, part) and is_joined(board, network, part) {
+      result.has(part)
+    }
+  }
+
   proof trims_combine(board, network, run)
   starts = trim_start(board, network, run)
   var choices = starts.flat_map(choice => trim_end(board, network, choice))
   prove every choice in choices { is_main_part(board, network, run, choice) }
+  prove every part: Run {
+    if is_main_part(board, network, run, part) and is_joined(board, network, part) {
+      choices.has(part)
+    }
+  } by {
+    spec half = Run { ..run, start: part.start }
+    joined_part_is_choice(board, network, run, part)
+    prove starts.has(half)
+    prove trim_end(board, network, half).has(Run { ..half, end: part.end })
+  }
+
+  spec first = choices
   if starts == [run] { return choices }
 
   // The start's crossing may pass over the way onto the end's, and then either can be followed.
   for shorter in trim_end(board, network, run) {
     invariant every each in choices { is_main_part(board, network, run, each) }
+    invariant every each in first { choices.has(each) }
 
     for choice in trim_start(board, network, shorter) {
       invariant every each in choices { is_main_part(board, network, run, each) }
+      invariant every each in first { choices.has(each) }
 
       choices.push_unique(choice)
     }
@@ -51,20 +69,46 @@ fn trimmings(board: Board, network: Str, run: Run) -> List<Run> {
 // Lists the run from the far end of each crossing that it starts along, or else the whole run.
 fn trim_start(board: Board, network: Str, run: Run) -> List<Run> {
   claim every choice in result { is_start_choice(board, network, run, choice) }
+  claim if board.piece_at(run.start)?.network == network { result.has(run) }
+  claim every start: Cell {
+    if can_start_at(board, network, run, start) { result.has(Run { ..run, start }) }
+  }
 
   if board.piece_at(run.start)?.network == network { return [run] }
   stops = run.stops()
   landings = stops.filter(stop => lands_past(board, network, run.start, stop))
+  prove every start: Cell {
+    if can_start_at(board, network, run, start) {
+      any stop in landings { stop.cell == start }
+    }
+  } by {
+    landing_is_found(board, network, run, stops, start)
+    prove landings.has(stops[run.position(start)])
+  }
+
   if landings.is_empty() { [run] } else { landings.map(stop => Run { ..run, start: stop.cell }) }
 }
 
 // Lists the run up to the near end of each crossing that it stops along, or else the whole run.
 fn trim_end(board: Board, network: Str, run: Run) -> List<Run> {
   claim every choice in result { is_end_choice(board, network, run, choice) }
+  claim if board.piece_at(run.end)?.network == network { result.has(run) }
+  claim every end: Cell {
+    if can_end_at(board, network, run, end) { result.has(Run { ..run, end }) }
+  }
 
   if board.piece_at(run.end)?.network == network { return [run] }
   stops = run.stops()
   takeoffs = stops.filter(stop => takes_off_before(board, network, run.end, stop))
+  prove every end: Cell {
+    if can_end_at(board, network, run, end) {
+      any stop in takeoffs { stop.cell == end }
+    }
+  } by {
+    takeoff_is_found(board, network, run, stops, end)
+    prove takeoffs.has(stops[run.position(end)])
+  }
+
   if takeoffs.is_empty() { [run] } else { takeoffs.map(stop => Run { ..run, end: stop.cell }) }
 }
 
@@ -94,7 +138,16 @@ fn takes_off_before(board: Board, network: Str, end: Cell, stop: Stop) -> Bool {
 
 // Counts the run's blockers, and then the pieces that it would lay.
 fn work_left(board: Board, brush: Brush, run: Run) -> (Int, Int) {
-  fits = route(board, brush, run.stops()).map(need => fit(board, brush, need))
+  claim result.0 >= 0 and result.1 >= 0
+  claim (result == (0, 0)) == is_joined(board, brush.network, run)
+
+  needs = route(board, brush, run.stops())
+  prove if all_met(board, brush.network, needs) { is_joined(board, brush.network, run) } by {
+    met_plan_is_path(board, board, brush.network, run, needs)
+  }
+
+  fits = needs.map(need => fit(board, brush, need))
+  prove every at, need in needs { (fits[at] is :keep) == is_met(board, brush.network, need) }
   (fits.count(each => each is :blocked(_)), fits.count(each => each is :lay(_)))
 }
 

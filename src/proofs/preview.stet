@@ -39,3 +39,24 @@ proof fn ghosts_complete_run(
   met_plan_is_path(board, after, network, part, needs)
   main_part_survives(board, after, network, run, part)
 }
+
+proof fn complete_run_is_on_board(board: Board, network: Str, run: Run) {
+  claim if is_complete(board, network, run) { board.has(run.start) and board.has(run.end) }
+}
+
+proof fn laid_run_is_complete(board: Board, network: Str, run: Run, stops: [Stop]) {
+  require run.has_stops(stops), stops.size <= 1 << 48
+  require every stop in stops { is_laid(board, network, stop) }
+
+  claim is_complete(board, network, run)
+
+  stop_is_on_run(run, stops, 0)
+  stop_is_on_run(run, stops, stops.size - 1)
+  prove every at in 1..stops.size { leads(board, network, stops[at - 1].cell, stops[at].cell) } by {
+    next_stop_is_adjacent(run, stops, at)
+    prove stops[at - 1].exit == direction(stops[at - 1].cell, stops[at].cell)
+  }
+
+  prove is_path(board, network, run, stops.map(stop => stop.cell))
+  prove is_main_part(board, network, run, run)
+}

@@ -1,4 +1,4 @@
-// Shows that each choice is a main part of the run.
+// Shows that each choice is a main part of the run, and that one that's joined up isn't missed.
 
 part of trim
 
@@ -34,5 +34,59 @@ proof fn trims_combine(board: Board, network: Str, run: Run) {
         is_main_part(board, network, run, part)
       }
     }
+  }
+}
+
+proof fn joined_part_is_choice(board: Board, network: Str, run: Run, part: Run) {
+  require is_main_part(board, network, run, part), is_joined(board, network, part)
+
+  claim board.piece_at(part.start)?.network == network
+    and board.piece_at(part.end)?.network == network
+  claim part.start == run.start or can_start_at(board, network, run, part.start)
+  claim part.end == run.end
+    or can_end_at(board, network, Run { ..run, start: part.start }, part.end)
+  claim part.bend == run.bend
+}
+
+proof fn landing_is_found(board: Board, network: Str, run: Run, stops: [Stop], cell: Cell) {
+  require run.has_stops(stops), can_start_at(board, network, run, cell)
+
+  spec at = run.position(cell)
+
+  claim stops.get(at) is some(stop)
+    and stop.cell == cell
+    and lands_past(board, network, run.start, stop)
+
+  cell_has_stop(run, stops, cell)
+  stop_is_on_run(run, stops, 0)
+  prove every takeoff: Cell {
+    if is_spanned(board, network, takeoff, run.start, cell) {
+      lands_past(board, network, run.start, stops[at])
+    }
+  } by {
+    prove leads(board, network, takeoff, cell)
+    straight_between(run, stops, 0, direction(takeoff, cell), at)
+    connection_is_mutual(board, takeoff, direction(takeoff, cell), cell)
+  }
+}
+
+proof fn takeoff_is_found(board: Board, network: Str, run: Run, stops: [Stop], cell: Cell) {
+  require run.has_stops(stops), can_end_at(board, network, run, cell)
+
+  spec at = run.position(cell)
+
+  claim stops.get(at) is some(stop)
+    and stop.cell == cell
+    and takes_off_before(board, network, run.end, stop)
+
+  cell_has_stop(run, stops, cell)
+  stop_is_on_run(run, stops, stops.size - 1)
+  prove every landing: Cell {
+    if is_spanned(board, network, cell, run.end, landing) {
+      takes_off_before(board, network, run.end, stops[at])
+    }
+  } by {
+    prove leads(board, network, cell, landing)
+    straight_between(run, stops, at, direction(cell, landing), stops.size - 1)
   }
 }
