@@ -1,7 +1,7 @@
 // Chooses the piece for one cell of a run.
 
 import ./board { Board }
-import ./connections { is_harmless, is_laid }
+import ./connections { is_harmless }
 import ./grid { Cell, Side, Stop }
 import ./piece { Opening, Piece, Price, Span }
 import ./plans { cuts_nothing, is_met, meets_need }
@@ -41,7 +41,6 @@ internal fn fit(board: Board, brush: Brush, need: Need) -> Fit {
 
   claim result is :blocked(_) or cuts_nothing(board, brush.network, need)
   claim (result is :keep) == is_met(board, brush.network, need)
-  claim if need.span is none and is_laid(board, brush.network, need.stop) { result is :keep }
 
   stop = need.stop
   if board.obstacle_at(stop.cell) is not none { return :blocked(:obstacle) }

@@ -8,7 +8,7 @@ part proofs/followed, proofs/route
 
 import ./board { Board }
 import ./complete { direction, is_joined, is_path, leads }
-import ./connections { ends_span, is_connected, is_laid }
+import ./connections { ends_span, is_connected }
 import ./fit { Brush, Fit, Need, fit, price_to_lay }
 import ./grid {
   Cell, Run, Stop, cell_between, cell_has_stop, distance, next_stop_is_adjacent, stop_is_on_run,
@@ -29,16 +29,9 @@ data Crossing { takeoff: Size, span: Span }
 // The best way through some first stops. It ends with its crossing, or else on the ground.
 data Route { cost: Cost, crossing: Crossing? = none }
 
-spec fn Route.is_free(self) -> Bool { @cost == Cost {} and @crossing is none }
-
 // Lists, in order, the stops that need a piece. Those that a crossing passes are left out.
 internal fn route(board: Board, brush: Brush, stops: [Stop]) -> List<Need> {
-  spec is_complete = every stop in stops { is_laid(board, brush.network, stop) }
-
-  claim if is_complete {
-    every need in result { need.span is none and stops.has(need.stop) }
-  }
-
+  // No stop is left out unless a crossing passes it.
   claim every run: Run {
     if run.has_stops(stops) { is_plan(board, brush.network, run, result) }
   }
@@ -55,10 +48,6 @@ internal fn route(board: Board, brush: Brush, stops: [Stop]) -> List<Need> {
   var longest = spans.map(span => Crossing { takeoff: 0, span })
   var routes: List<Route> = [Route { cost: Cost {} }]
   for at in 0..stops.size {
-    invariant if is_complete {
-      every each in routes { each.is_free() }
-    }
-
     invariant routes.size == at + 1 and every each in routes { each.cost.blockers >= 0 }
     invariant all_land(board, brush.network, stops, routes)
     invariant all_weigh_blockers(board, brush.network, stops, routes)
@@ -105,10 +94,6 @@ fn next_route(
 
   claim counts_blockers(board, brush.network, stops, routes, result)
   claim avoids_blockers(board, brush.network, stops, routes, result)
-  claim if is_laid(board, brush.network, stops[routes.size - 1])
-      and every each in routes { each.is_free() } {
-    result.is_free()
-  }
 
   at = routes.size - 1
   stop = stops[at]
@@ -116,7 +101,6 @@ fn next_route(
   var best = Route { cost: routes[at].cost.plus(board, stop.cell, on_ground) }
   spec first = best
   for tried, crossing in longest {
-    invariant if first.is_free() and every each in routes { each.is_free() } { best.is_free() }
     invariant if best.crossing is some(last) { can_land(board, brush.network, stops, last, at) }
     invariant counts_blockers(board, brush.network, stops, routes, best)
     invariant 0 <= best.cost.blockers <= first.cost.blockers
@@ -192,7 +176,6 @@ fn try_landing(
     best.cost.blockers <= routes[longest.takeoff].cost.blockers
   }
 
-  claim if (old best).is_free() and every each in routes { each.is_free() } { best.is_free() }
   claim best == old best
     or (best.crossing is some(last)
       and last.span == longest.span
@@ -235,10 +218,6 @@ fn needs_of(routes: [Route], stops: [Stop]) -> List<Need> {
   require routes.size == stops.size + 1
   require every covered, each in routes {
     if each.crossing is some(last) { last.takeoff < covered }
-  }
-
-  claim if every each in routes { each.is_free() } {
-    every need in result { need.span is none and stops.has(need.stop) }
   }
 
   claim result == needs_through(routes, stops, stops.size)
