@@ -16,6 +16,16 @@ pub table Blocker | message: Str {
   no_piece        | "needs a piece that the catalog doesn't have"
 }
 
+// Whether the blocker fits what the cell holds. This doesn't tell the last three kinds apart.
+internal spec fn is_cause(board: Board, network: Str, cell: Cell, blocker: Blocker) -> Bool {
+  opaque
+
+  (blocker == :off_board) != board.has(cell)
+    and (blocker == :obstacle) == (board.obstacle_at(cell) is not none)
+    and (blocker == :other_network)
+      == (board.piece_at(cell) is some(piece) and piece.network != network)
+}
+
 // What a run is laying.
 internal data Brush { network: Text, is_one_way: Bool }
 
@@ -37,6 +47,10 @@ internal fn fit(board: Board, brush: Brush, need: Need) -> Fit {
       and can_lay(piece, brush.network)
       and is_harmless(board, need.stop.cell, piece)
       and meets_need(piece, brush.network, need)
+  }
+
+  claim if result is :blocked(blocker) and board.has(need.stop.cell) {
+    is_cause(board, brush.network, need.stop.cell, blocker)
   }
 
   claim result is :blocked(_) or cuts_nothing(board, brush.network, need)

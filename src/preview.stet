@@ -5,7 +5,7 @@ part proofs/preview
 import ./board { Board }
 import ./complete { direction, is_complete, is_main_part, is_path, leads, main_part_survives }
 import ./connections { harmless_changes_keep_connections, is_harmless, is_laid, keeps_connections }
-import ./fit { Blocker, Brush, Need, fit, price_to_lay }
+import ./fit { Blocker, Brush, Need, fit, is_cause, price_to_lay }
 import ./grid { Cell, Run, Stop, next_stop_is_adjacent, stop_is_on_run }
 import ./piece { Piece, Price }
 import ./plans { all_met, has_need, is_met, is_plan, meets_need, met_plan_is_path }
@@ -33,8 +33,19 @@ pub fn Preview.can_build(self) -> Bool { @blockers.is_empty() }
 // Works out what laying the run would do. `is_one_way` matters only in a network that has both
 // one-way and two-way pieces.
 pub fn Preview.new(board: Board, run: Run, network: Str, is_one_way: Bool = false) -> Preview {
+  claim result.run == run and result.network == network and result.is_one_way == is_one_way
   claim result.price == result.ghosts.values().sum(ghost => ghost.price)
   claim every cell, ghost in result.ghosts { is_sound(board, network, cell, ghost) }
+
+  // Nothing is laid off the run or off the board, and each blocker is on the run and gives its
+  // cause.
+  claim every cell, _ in result.ghosts { run.covers(cell) and board.has(cell) }
+  claim every cell, blocker in result.blockers {
+    run.covers(cell) and is_cause(board, network, cell, blocker)
+  }
+
+  claim board.has(run.start) or result.blockers.has(run.start)
+  claim board.has(run.end) or result.blockers.has(run.end)
 
   // A run that's already complete changes nothing and costs nothing.
   claim if is_complete(board, network, run) {
@@ -75,6 +86,7 @@ pub fn Preview.new(board: Board, run: Run, network: Str, is_one_way: Bool = fals
   part = trim(board, brush, run)
   needs = route(board, brush, part.stops())
   prove is_plan(board, network, part, needs)
+  proof plan_stays_on_run(board, network, run, part, needs)
   for at, need in needs {
     invariant every cell, _ in preview.ghosts {
       any done in 0..at { needs[done].stop.cell == cell }
@@ -90,6 +102,10 @@ pub fn Preview.new(board: Board, run: Run, network: Str, is_one_way: Bool = fals
     }
 
     invariant every cell, ghost in preview.ghosts { is_sound(board, network, cell, ghost) }
+
+    invariant every cell, blocker in preview.blockers {
+      run.covers(cell) and is_cause(board, network, cell, blocker)
+    }
 
     cell = need.stop.cell
     prove every done in 0..at { needs[done].stop.cell != cell }

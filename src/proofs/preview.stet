@@ -1,4 +1,4 @@
-// Shows that laying a preview's ghosts completes its run.
+// Shows that a preview's ghosts stay on its run and complete it, and which runs are complete.
 
 part of preview
 
@@ -59,4 +59,11 @@ proof fn laid_run_is_complete(board: Board, network: Str, run: Run, stops: [Stop
 
   prove is_path(board, network, run, stops.map(stop => stop.cell))
   prove is_main_part(board, network, run, run)
+}
+
+proof fn plan_stays_on_run(board: Board, network: Str, run: Run, part: Run, needs: [Need]) {
+  require is_main_part(board, network, run, part), is_plan(board, network, part, needs)
+  require board.has(run.start), board.has(run.end)
+
+  claim every need in needs { run.covers(need.stop.cell) and board.has(need.stop.cell) }
 }
