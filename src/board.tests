@@ -61,3 +61,12 @@ test "an end pairs only with the nearest end of its kind" {
 test "two entrances don't make a pair" {
   expect row([way_down, Piece { ..belt_back, span: tunnel.reversed() }]).partner(at(0)) is none
 }
+
+test "an end of another network or reach neither pairs with one nor gets in its way" {
+  stranger = each(
+    Piece { ..way_up, network: "pipe" },
+    Piece { ..way_up, span: Span { ..tunnel.reversed(), reach: 3 } },
+  )
+  expect row([way_down, stranger]).partner(at(each(0, 1))) is none
+  expect row([way_down, stranger, way_up]).partner(at(0)) == at(2)
+}

@@ -27,8 +27,11 @@ pub spec fn is_clear(board: Board, from: Cell, network: Str, span: Span, length:
   }
 }
 
+// This doesn't call the code's `stops_span`, so that a slip there can't change what's claimed.
 pub spec fn ends_span(board: Board, cell: Cell, network: Str, span: Span) -> Bool {
-  board.piece_at(cell) is some(piece) and piece.stops_span(network, span)
+  board.piece_at(cell) is some(piece)
+    and piece.network == network
+    and (piece.span == span or piece.span == span.reversed())
 }
 
 // Whether a piece of the network is already there, and lets the run in and out on the ground.

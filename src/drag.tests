@@ -39,6 +39,14 @@ test "a flip outlasts later movement" {
   expect drag.run().bend == :horizontal_first
 }
 
+test "a flip outlasts movement even before the pointer has left the starting cell" {
+  var drag = dragged([(16, 16)], 32)
+  drag.flip()
+  drag.move_to(Point { x: 18, y: 16 })
+  drag.move_to(Point { x: 200, y: 40 })
+  expect drag.run().bend == :vertical_first
+}
+
 expect dragged([(-1, -33)], 32).run().start == Cell { x: -1, y: -2 }
 
 test "a run goes from the press to the pointer" (pressed: Point, moves: List<Point>) {

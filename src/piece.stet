@@ -15,6 +15,8 @@ pub table Opening | takes_in: Bool | gives_out: Bool {
 
 // Whether anything can pass, in either direction, between two openings that face each other.
 pub fn Opening.meets(self, other: Opening) -> Bool {
+  claim result == (self != :closed and other != :closed and (self != other or self == :two_way))
+
   (@gives_out and other.takes_in) or (@takes_in and other.gives_out)
 }
 

@@ -93,19 +93,21 @@ pub fn long_run(edit rng: random.Rng) -> Run {
   Run { start: ends[0], end: ends[1], bend: pick(edit rng, Bend.all) }
 }
 
-// A board with road crossings of three kinds along the run, which often overlap.
+// A board with crossings along the run, which often overlap. Some differ only in network or reach.
 pub fn board_of_crossings(edit rng: random.Rng, run: Run) -> Board {
-  ramps = ["viaduct", "tunnel", "ferry"].map(kind => {
-    span = Span { kind, reach: 3 + rng.below(3), side: :north }
-    Piece {
-      name: kind,
-      network: "road",
-      price: rng.below(50),
-      north: :two_way,
-      south: :two_way,
-      span,
-    }.rotations()
-  })
+  ramps = [("road", "viaduct"), ("road", "viaduct"), ("road", "ferry"), ("belt", "ferry")].map(
+    ((network, kind)) => {
+      span = Span { kind, reach: 3 + rng.below(3), side: :north }
+      Piece {
+        name: kind,
+        network,
+        price: rng.below(50),
+        north: :two_way,
+        south: :two_way,
+        span,
+      }.rotations()
+    }
+  )
 
   var board = Board(size, size, random_catalog(edit rng) + ramps.flat_map(each => copy each))
   stops = run.stops()
