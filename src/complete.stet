@@ -101,8 +101,6 @@ pub proof fn main_part_survives(before: Board, after: Board, network: Str, run: 
 
   claim is_main_part(after, network, run, part)
 
-  prove part.start == run.start or not part.covers(run.start)
-  prove part.end == run.end or not part.covers(run.end)
   prove every from: Cell {
     every cell: Cell {
       every to: Cell {
@@ -113,6 +111,5 @@ pub proof fn main_part_survives(before: Board, after: Board, network: Str, run: 
     }
   } by {
     connection_is_mutual(before, from, direction(from, to), to)
-    prove leads(after, network, from, to)
   }
 }

@@ -125,7 +125,6 @@ proof fn connection_survives(before: Board, after: Board, from: Cell, side: Side
   claim after.piece_at(from)?.opening(side) == before.piece_at(from)?.opening(side)
 
   connection_is_mutual(before, from, side, to)
-  prove is_kept_or_harmless(before, after, from) and is_kept_or_harmless(before, after, to)
   if before.piece_at(from) is some(near) and near.span is some(span) and span.side == side {
     prove every cell: Cell {
       if 0 < distance(from, side, cell) < distance(from, side, to) {
@@ -134,7 +133,6 @@ proof fn connection_survives(before: Board, after: Board, from: Cell, side: Side
     } by {
       // Nothing between the ends stopped the span before, and a harmless piece there can't now.
       prove is_kept_or_harmless(before, after, cell)
-      prove not ends_span(before, cell, near.network, span)
     }
   }
 }

@@ -68,7 +68,6 @@ pub fn Run.stops(self) -> List<Stop> {
   loop {
     decreases (@end.x - cell.x).abs() + (@end.y - cell.y).abs()
     invariant @covers(cell) and @position(cell) == stops.size and entry == @entry_to(cell)
-    invariant every at, stop in stops { @has_stop(stop) and @position(stop.cell) == at }
 
     exit = @heading_from(cell)
     stops.push(Stop { cell, entry, exit })

@@ -93,14 +93,6 @@ pub proof fn met_plan_is_path(before: Board, after: Board, network: Str, run: Ru
   prove every at in 1..needs.size {
     leads(after, network, needs[at - 1].stop.cell, needs[at].stop.cell)
   } by {
-    prove every cell: Cell {
-      if run.position(needs[at - 1].stop.cell)
-          < run.position(cell)
-          < run.position(needs[at].stop.cell) {
-        not has_need(needs, cell)
-      }
-    }
-
     met_step_leads(before, after, network, run, needs[at - 1], needs[at])
   }
 }
@@ -127,15 +119,4 @@ proof fn met_step_leads(
   }
 
   claim leads(after, network, from, to)
-
-  if near.stop.exit is some(side) {
-    prove direction(from, to) == side
-    prove every cell: Cell {
-      if 0 < distance(from, side, cell) < distance(from, side, to) {
-        after.piece_at(cell) == before.piece_at(cell)
-      }
-    } by {
-      cell_between(run, from, side, to, cell)
-    }
-  }
 }

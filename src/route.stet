@@ -48,15 +48,12 @@ internal fn route(board: Board, brush: Brush, stops: [Stop]) -> List<Need> {
   var longest = spans.map(span => Crossing { takeoff: 0, span })
   var routes: List<Route> = [Route { cost: Cost {} }]
   for at in 0..stops.size {
-    invariant routes.size == at + 1 and every each in routes { each.cost.blockers >= 0 }
+    // Each route's crossing can be built, and it has a blocker only if what's there gives no way
+    // through.
     invariant all_land(board, brush.network, stops, routes)
-    invariant all_weigh_blockers(board, brush.network, stops, routes)
-    invariant longest.size == spans.size and every kind, crossing in longest {
-      crossing.span == spans[kind] and is_longest(board, brush.network, stops, crossing, at)
-    }
+      and all_weigh_blockers(board, brush.network, stops, routes)
 
     best = next_route(board, brush, stops, routes, longest)
-    proof routes_grow(board, brush.network, stops, routes, best)
     routes.push(best)
     for done, edit crossing in longest {
       invariant longest.size == spans.size and every kind, each in longest {
@@ -101,8 +98,6 @@ fn next_route(
   var best = Route { cost: routes[at].cost.plus(board, stop.cell, on_ground) }
   spec first = best
   for tried, crossing in longest {
-    invariant if best.crossing is some(last) { can_land(board, brush.network, stops, last, at) }
-    invariant counts_blockers(board, brush.network, stops, routes, best)
     invariant 0 <= best.cost.blockers <= first.cost.blockers
     invariant every built in longest[..tried] {
       if built.takeoff < at
@@ -185,7 +180,6 @@ fn try_landing(
   landing = routes.size - 1
   for takeoff in reverse max(longest.takeoff, landing - span.reach - 1)..landing {
     invariant counts_blockers(board, brush.network, stops, routes, best)
-    invariant best.cost.blockers <= (old best).cost.blockers
     invariant if is_bridge(board, brush.network, stops, longest, landing)
         and takeoff <= longest.takeoff {
       best.cost.blockers <= routes[longest.takeoff].cost.blockers

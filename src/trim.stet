@@ -147,7 +147,6 @@ fn work_left(board: Board, brush: Brush, run: Run) -> (Int, Int) {
   }
 
   fits = needs.map(need => fit(board, brush, need))
-  prove every at, need in needs { (fits[at] is :keep) == is_met(board, brush.network, need) }
   (fits.count(each => each is :blocked(_)), fits.count(each => each is :lay(_)))
 }
 

@@ -51,12 +51,6 @@ proof fn bridges_are_longest(
 
   claim every built: Crossing {
     if is_bridge(board, network, stops, built, at) { longest.has(built) }
-  } by {
-    prove longest.map(crossing => crossing.span).has(built.span)
-    if longest.find_where(crossing => crossing.span == built.span) is some(kind) {
-      prove is_longest(board, network, stops, longest[kind], at)
-      prove longest[kind] == built
-    }
   }
 }
 
@@ -118,16 +112,6 @@ spec fn all_weigh_blockers(board: Board, network: Str, stops: [Stop], routes: [R
   }
 }
 
-proof fn routes_grow(board: Board, network: Str, stops: [Stop], routes: [Route], next: Route) {
-  require all_weigh_blockers(board, network, stops, routes)
-  require counts_blockers(board, network, stops, routes, next)
-  require avoids_blockers(board, network, stops, routes, next)
-
-  claim all_weigh_blockers(board, network, stops, routes + [next])
-
-  prove every covered in 1..=routes.size { (routes + [next])[..covered] == routes[..covered] }
-}
-
 // Whether the path is on the ground after this many stops.
 spec fn is_grounded(board: Board, stops: [Stop], path: [Cell], covered: Int) -> Bool {
   opaque
@@ -175,8 +159,6 @@ proof fn path_hops(board: Board, network: Str, run: Run, stops: [Stop], path: [C
     and stops[to].cell == path[at]
 
   cell_has_stop(run, stops, path[at - 1])
-  cell_has_stop(run, stops, path[at])
-  prove leads(board, network, path[at - 1], path[at])
   straight_between(run, stops, from, direction(path[at - 1], path[at]), to)
 }
 
@@ -192,7 +174,6 @@ proof fn path_passes(board: Board, network: Str, run: Run, stops: [Stop], path: 
     and (if stop.exit is some(side) { piece.opening(side).gives_out })
 
   cell_has_stop(run, stops, path[at])
-  stop_is_on_run(run, stops, run.position(path[at]))
   if at > 0 { path_hops(board, network, run, stops, path, at) }
   if at + 1 < path.size { path_hops(board, network, run, stops, path, at + 1) }
 }
@@ -213,17 +194,10 @@ proof fn hop_passes(
 
   spec from = crossing.takeoff
   spec side = crossing.span.side
-  stop_is_on_run(run, stops, from)
-  stop_is_on_run(run, stops, to)
   prove every passed in from + 1..to {
     stops[passed].entry == side.opposite()
       and stops[passed].exit == side
       and not ends_span(board, stops[passed].cell, network, crossing.span)
-  } by {
-    stop_is_on_run(run, stops, passed)
-    cell_between(run, stops[from].cell, side, stops[to].cell, stops[passed].cell)
-    straight_between(run, stops, from, side, passed)
-    straight_between(run, stops, passed, side, to)
   }
 }
 
@@ -255,8 +229,6 @@ proof fn path_goes_on(board: Board, network: Str, run: Run, stops: [Stop], path:
         if index + 2 < path.size {
           path_hops(board, network, run, stops, path, index + 2)
           prove run.position(path[index + 2]) == next + 1
-        } else {
-          prove next + 1 == stops.size
         }
       }
     }
@@ -287,8 +259,6 @@ proof fn last_route_is_open(
       next_on_path(run, path, stops[at].cell)
     }
 
-    prove at <= last < stops.size
-    prove avoids_blockers(board, network, stops, routes[..last + 1], routes[last + 1])
     last_route_is_open(board, network, run, stops, path, routes, last + 1)
   }
 }
@@ -310,9 +280,6 @@ proof fn lands_with_bridge(
   claim at == built
 
   straight_between(run, stops, crossing.takeoff, crossing.span.side, at)
-  straight_between(run, stops, crossing.takeoff, crossing.span.side, built)
-  prove ends_span(board, stops[built].cell, network, crossing.span)
-  prove ends_span(board, stops[crossing.takeoff].cell, network, crossing.span.reversed())
 }
 
 proof fn open_route_follows_path(
@@ -374,7 +341,6 @@ proof fn best_route_follows_path(board: Board, network: Str, stops: [Stop], rout
       }
     }
   } by {
-    open_route_follows_path(board, network, run, stops, path, routes, 0)
     last_route_is_open(board, network, run, stops, path, routes, 0)
     open_route_follows_path(board, network, run, stops, path, routes, stops.size)
   }

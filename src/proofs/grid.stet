@@ -46,16 +46,12 @@ internal proof fn stop_is_on_run(run: Run, stops: [Stop], at: Int) {
   claim (stops[at].exit is none) == (at == stops.size - 1)
   claim (stops[at].cell == run.end) == (at == stops.size - 1)
   claim stops[at].entry is none or stops[at].entry != stops[at].exit
-
-  prove run.has_stop(stops[at]) and run.position(stops[at].cell) == at
 }
 
 internal proof fn cell_has_stop(run: Run, stops: [Stop], cell: Cell) {
   require run.has_stops(stops), run.covers(cell)
 
   claim 0 <= run.position(cell) < stops.size and stops[run.position(cell)].cell == cell
-
-  stop_is_on_run(run, stops, run.position(cell))
 }
 
 internal proof fn next_stop_is_adjacent(run: Run, stops: [Stop], at: Int) {
@@ -64,9 +60,6 @@ internal proof fn next_stop_is_adjacent(run: Run, stops: [Stop], at: Int) {
   claim stops[at - 1].exit is some(side)
     and stops[at].entry == side.opposite()
     and distance(stops[at - 1].cell, side, stops[at].cell) == 1
-
-  prove run.has_stop(stops[at - 1]) and run.position(stops[at - 1].cell) == at - 1
-  prove run.has_stop(stops[at]) and run.position(stops[at].cell) == at
 }
 
 // A run has just one corner, so it's straight between any two stops where it heads the same way.
@@ -77,9 +70,6 @@ internal proof fn straight_between(run: Run, stops: [Stop], from: Int, side: Sid
 
   claim (length > 0) == (stops[from].exit == side and stops[to].entry == side.opposite())
   claim if length > 0 { length == to - from }
-
-  prove run.has_stop(stops[from]) and run.position(stops[from].cell) == from
-  prove run.has_stop(stops[to]) and run.position(stops[to].cell) == to
 }
 
 // The cells between the ends of a straight stretch are the ones that the run visits between them.

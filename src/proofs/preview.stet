@@ -32,9 +32,6 @@ proof fn ghosts_complete_run(
   claim is_complete(after, network, run)
 
   harmless_changes_keep_connections(board, after)
-  prove every cell: Cell {
-    has_need(needs, cell) or after.piece_at(cell) == board.piece_at(cell)
-  }
 
   met_plan_is_path(board, after, network, part, needs)
   main_part_survives(board, after, network, run, part)
@@ -50,15 +47,12 @@ proof fn laid_run_is_complete(board: Board, network: Str, run: Run, stops: [Stop
 
   claim is_complete(board, network, run)
 
-  stop_is_on_run(run, stops, 0)
   stop_is_on_run(run, stops, stops.size - 1)
   prove every at in 1..stops.size { leads(board, network, stops[at - 1].cell, stops[at].cell) } by {
     next_stop_is_adjacent(run, stops, at)
-    prove stops[at - 1].exit == direction(stops[at - 1].cell, stops[at].cell)
   }
 
   prove is_path(board, network, run, stops.map(stop => stop.cell))
-  prove is_main_part(board, network, run, run)
 }
 
 proof fn plan_stays_on_run(board: Board, network: Str, run: Run, part: Run, needs: [Need]) {

@@ -54,8 +54,6 @@ proof fn crossing_is_step(
   claim is_step(board, network, near, Need { stop: stops[at], span: crossing.span.reversed() })
 
   spec side = crossing.span.side
-  stop_is_on_run(run, stops, crossing.takeoff)
-  stop_is_on_run(run, stops, at)
   next_stop_is_adjacent(run, stops, crossing.takeoff + 1)
   straight_between(run, stops, crossing.takeoff, side, at)
   prove every cell: Cell {
@@ -63,7 +61,6 @@ proof fn crossing_is_step(
       not ends_span(board, cell, network, crossing.span)
     }
   } by {
-    cell_between(run, near.stop.cell, side, stops[at].cell, cell)
     cell_has_stop(run, stops, cell)
   }
 }
@@ -90,14 +87,6 @@ spec fn is_plan_through(
     }
 }
 
-proof fn chain_grows(board: Board, network: Str, run: Run, needs: [Need], next: Need) {
-  require is_chain(board, network, run, needs), run.covers(next.stop.cell)
-  require every need in needs { run.position(need.stop.cell) < run.position(next.stop.cell) }
-  require needs.size == 0 or is_step(board, network, needs[needs.size - 1], next)
-
-  claim is_chain(board, network, run, needs + [next])
-}
-
 proof fn routes_give_plans(
   board: Board,
   network: Str,
@@ -114,22 +103,12 @@ proof fn routes_give_plans(
 
   if covered > 0 {
     spec from = routes[covered].crossing?.takeoff else (covered - 1)
-    spec earlier = needs_through(routes, stops, from)
-    prove from < covered
-    spec next = Need { stop: stops[from], span: routes[covered].crossing?.span }
     routes_give_plans(board, network, run, stops, routes, from)
     stop_is_on_run(run, stops, from)
     stop_is_on_run(run, stops, covered - 1)
     if from > 0 { next_stop_is_adjacent(run, stops, from) }
     if routes[covered].crossing is some(last) {
-      spec landing = Need { stop: stops[covered - 1], span: last.span.reversed() }
       crossing_is_step(board, network, run, stops, last, covered - 1)
-      chain_grows(board, network, run, earlier, next)
-      chain_grows(board, network, run, earlier + [next], landing)
-      prove needs_through(routes, stops, covered) == earlier + [next] + [landing]
-    } else {
-      chain_grows(board, network, run, earlier, next)
-      prove needs_through(routes, stops, covered) == earlier + [next]
     }
   }
 }
@@ -143,7 +122,5 @@ proof fn best_route_is_plan(board: Board, network: Str, stops: [Stop], routes: [
     }
   } by {
     routes_give_plans(board, network, run, stops, routes, stops.size)
-    stop_is_on_run(run, stops, 0)
-    stop_is_on_run(run, stops, stops.size - 1)
   }
 }

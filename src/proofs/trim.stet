@@ -66,7 +66,6 @@ proof fn landing_is_found(board: Board, network: Str, run: Run, stops: [Stop], c
   } by {
     prove leads(board, network, takeoff, cell)
     straight_between(run, stops, 0, direction(takeoff, cell), at)
-    connection_is_mutual(board, takeoff, direction(takeoff, cell), cell)
   }
 }
 
@@ -78,15 +77,4 @@ proof fn takeoff_is_found(board: Board, network: Str, run: Run, stops: [Stop], c
   claim stops.get(at) is some(stop)
     and stop.cell == cell
     and takes_off_before(board, network, run.end, stop)
-
-  cell_has_stop(run, stops, cell)
-  stop_is_on_run(run, stops, stops.size - 1)
-  prove every landing: Cell {
-    if is_spanned(board, network, cell, run.end, landing) {
-      takes_off_before(board, network, run.end, stops[at])
-    }
-  } by {
-    prove leads(board, network, cell, landing)
-    straight_between(run, stops, at, direction(cell, landing), stops.size - 1)
-  }
 }
