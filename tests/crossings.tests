@@ -121,10 +121,11 @@ test "a drag that starts or stops partway along two crossings is complete by eit
   expect preview.can_build() and preview.ghosts.is_empty()
 }
 
-test "a drag that starts or stops along two crossings takes the one that leaves fewer pieces" {
+test "a drag that starts or stops along two crossings takes the one that leaves less to do" {
   along = each(run((2, 0), (8, 0)), run((8, 0), (2, 0)))
   preview = Preview(row_with_viaduct("<╞.╡.>..."), along, "road")
   expect preview.can_build() and preview.ghosts.keys().map(at => at.x).sorted() == [6, 7, 8]
+  expect Preview(row_with_viaduct("<╞.╡#>.#."), along, "road").blockers.keys() == [cell((7, 0))]
 }
 
 // It starts along the viaduct and stops along the bridge, but can't get from one to the other.
