@@ -1,10 +1,10 @@
 // Says what a route has to be like for its pieces to join up. This is only used by claims.
 
 import ./board { Board }
-import ./complete { direction, is_path, leads }
+import ./complete { is_path, leads }
 import ./connections { is_clear, is_connected, is_outside_pairs }
 import ./fit { Need }
-import ./grid { Cell, Run, cell_between, distance }
+import ./grid { Cell, Run, distance }
 import ./piece { Piece }
 
 // Whether the needs go along the run from its start to its end, and skip only what they span.

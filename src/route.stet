@@ -11,8 +11,7 @@ import ./complete { direction, is_joined, is_path, leads }
 import ./connections { ends_span, is_connected }
 import ./fit { Brush, Fit, Need, fit, price_to_lay }
 import ./grid {
-  Cell, Run, Stop, cell_between, cell_has_stop, distance, next_stop_is_adjacent, stop_is_on_run,
-  straight_between,
+  Cell, Run, Stop, cell_has_stop, distance, next_stop_is_adjacent, stop_is_on_run, straight_between,
 }
 import ./piece { Span }
 import ./plans { all_met, cuts_nothing, is_chain, is_met, is_plan, is_step }

@@ -5,7 +5,6 @@ part proofs/trim
 
 import ./board { Board }
 import ./complete { direction, is_complete, is_joined, is_main_part, is_spanned, leads }
-import ./connections { connection_is_mutual }
 import ./fit { Brush, fit }
 import ./grid { Cell, Run, Side, Stop, cell_has_stop, straight_between, stop_is_on_run }
 import ./plans { all_met, is_met, met_plan_is_path }

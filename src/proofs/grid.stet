@@ -71,12 +71,3 @@ internal proof fn straight_between(run: Run, stops: [Stop], from: Int, side: Sid
   claim (length > 0) == (stops[from].exit == side and stops[to].entry == side.opposite())
   claim if length > 0 { length == to - from }
 }
-
-// The cells between the ends of a straight stretch are the ones that the run visits between them.
-internal proof fn cell_between(run: Run, from: Cell, side: Side, to: Cell, cell: Cell) {
-  require run.covers(from), run.covers(to), run.position(from) < run.position(to)
-  require distance(from, side, to) > 0
-
-  claim (0 < distance(from, side, cell) < distance(from, side, to))
-    == (run.covers(cell) and run.position(from) < run.position(cell) < run.position(to))
-}
