@@ -17,7 +17,9 @@
 
 **Drags**
 - A movement decides the bend once it has left the starting cell, is at least half a tile long, and isn't exactly diagonal. Until then the longer direction goes first, or the horizontal one in a tie.
+- A flip decides the bend too, even before the pointer has left the starting cell. Once a decided drag has come back to that cell, each move inside it undecides the bend, and the next movement is measured from the last point there.
 - If either end of a run is off the board, its preview has just those blockers, and no ghosts.
+- A blocked cell gives the first reason that applies, of `obstacle`, `other_network`, `wrong_way`, `crossing` and `no_piece`.
 - A blocked preview still has ghosts, and a price, for the cells that could be built.
 
 **Choosing a piece**
@@ -27,7 +29,7 @@
 - In the middle of a run, a tip's opening needn't be kept if it isn't connected, the run doesn't use it, and the run does use the other one.
 - Where a run starts or ends, a tip's opening needn't be kept if it's the only one that isn't connected and can flow the run's way.
 - The sides that a two-way run opens are two-way. A one-way run uses two-way sides only if it has to.
-- A run's end on bare ground joins the open ends that face it, if the catalog has a piece for that. Nowhere else does a spare opening join anything.
+- A run's end on bare ground joins the open ends that face it, if the catalog has a piece for that. Nowhere else does a spare opening join anything, on the ground or across a span.
 - After that, the piece with the fewest openings wins, then one whose spare openings point along the run, then the cheapest, and then the first in the catalog. So a tee can stand in for a missing corner.
 - A click lays one piece, chosen in the same way.
 - A price is from 0 to 4,294,967,295, so that a total fits in an Int.

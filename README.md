@@ -68,18 +68,25 @@ A preview's time grows with the run's length, and with the reach of your crossin
 These hold for every catalog, board and run, in any call that returns.
 
 - A commit never breaks a connection or changes its flow, on the ground or across a span. src/connections.stet defines a connection, and `connection` and `partner` find exactly those.
-- A run lays only catalog pieces of its own network. It never builds on an obstacle, a fixed piece or another network's piece, and no board holds anything beyond its edges.
+- A run lays only catalog pieces of its own network, and only on its own cells. It never builds off the board, or on an obstacle, a fixed piece or another network's piece.
 - A commit lays exactly the preview's ghosts, changes no other cell, and returns the preview's price, which is the total of the ghosts' prices.
 - An up-to-date preview with no blockers is always built. A commit that's refused changes nothing.
-- A run that's already complete on the ground has no ghosts, no blockers and no price.
+- A committed run is complete: its network's pieces lead along it from end to end, in the direction of the drag. An end with no such piece may lie partway along a crossing that the run goes through. src/complete.stet defines this.
+- A run that's already complete has no ghosts, no blockers and no price, however its crossings overlap and whatever they pass. So repeating a committed drag is free.
+- A run's stops are the cells of its two legs, in order.
+- Every blocker is on the run. It says `off_board`, `obstacle` or `other_network` exactly when that's true of its cell, and an end that's off the board always has one.
+- A drag's run goes from the cell that was pressed to the one under the pointer. A bend that's decided stays while the pointer is out of the starting cell, coming back undecides it, and a flip always changes it.
 
 ## What's only tested
 
-- A complete run that includes crossings also changes nothing and costs nothing.
-- A committed run is connected from end to end in the direction of the drag, and joins nothing that it only passes.
-- The small helpers that the definition of a connection shares with the code, such as which openings meet, are right. This and the two above are checked on random catalogs and boards, against a separate model of connections.
-- A drag that follows a line bends its loose tip, wherever on the line it began, and keeps every other opening in its middle. This is checked on random catalogs and boards too.
-- The choice of crossings is the best one, compared with trying every route along short rows.
-- Which cells a run covers, which piece each gets, why a cell is blocked, and which way a drag bends.
+The proofs don't say that a run gets the best pieces, or that an incomplete run which could be built isn't blocked. The first three items here check that on random catalogs and boards, against a plain version of NOTES.md that makes its own choices.
 
-That a ghost is on the board is checked on every commit. So are some indexes and sums, and `Cell.toward` panics if a coordinate leaves the range of an Int.
+- Which piece a cell gets when several would do, whether it's blocked, and whether that's for `wrong_way`, `crossing` or `no_piece` (tests/pieces.tests).
+- The route is a best one, compared with trying every route in any direction and around a corner, and no new span passes a solid obstacle (tests/plans.tests).
+- Which crossing an incomplete run follows, when it starts or stops along several (tests/plans.tests).
+- A run joins nothing that it only passes. It bends a line's loose tip, wherever on the line it began, and keeps every other opening in its middle (tests/rules.tests).
+- Which movement decides a drag's bend. One move is proved to follow the rule, but the point that it's measured from after coming back is only tested, on random paths (src/drag.tests).
+- The small helpers that the claims share with the code are right, such as those that read a cell or a piece's side. tests/rules.tests checks the main rules again, with a separate model of connections.
+- A piece's rotations, and what `obstruct` and `clear` do.
+
+Some indexes and sums are checked at run time, and `Cell.toward` panics if a coordinate leaves the range of an Int.
