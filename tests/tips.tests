@@ -55,3 +55,19 @@ test "a run that uses neither of a tip's openings keeps both" {
 test "a junction keeps its loose arms" {
   expect shown(".. ╶┴ ..", "road", run((0, 1), (1, 2))) == ".. ╶┼ .╵"
 }
+
+test "a one-way street is carried over a river, wherever on it a two-way drag began or ended" {
+  span = Span { kind: "bridge", reach: 4, side: :east }
+  street = Piece { name: "street", network: "road", price: 1, west: :inlet, east: :outlet }
+  way_on = Piece { ..street, name: "way on", span }
+  way_off = Piece { ..street, name: "way off", span: span.reversed() }
+  var town = board("..~..", sample.catalog() + [street, way_on, way_off])
+  (xs, along, tip, piece) = each(
+    ([0, 1], run((each(0, 1), 0), (4, 0)), 1, way_on),
+    ([3, 4], run((0, 0), (each(3, 4), 0)), 3, way_off),
+  )
+
+  for x in xs { town.place(cell((x, 0)), street) }
+  preview = Preview(town, along, "road")
+  expect preview.can_build() and preview.ghosts[cell((tip, 0))].piece == piece
+}
