@@ -2,7 +2,9 @@
 
 import random
 import track { Blocker, Board, Cell, Piece, Preview, Run, Side, Span, Stop }
-import ./generators { disturb, networks, pick, random_catalog, random_cell, random_run, size }
+import ./generators {
+  crowded_catalog, disturb, long_run, networks, pick, random_catalog, random_cell, random_run, size,
+}
 import ./links { Link, destination, is_complete, is_laid, links }
 
 fn check_drag(edit board: Board, run: Run, network: Str, is_one_way: Bool) {
@@ -173,6 +175,68 @@ test "a drag keeps the rules when it's repeated as the cells along it change" (s
     cell = pick(edit rng, run.stops()).cell
     disturb(edit rng, edit board, cell)
     check_drag(edit board, run, network, false)
+  }
+}
+
+// Puts a line's last two pieces at one end of a run, with the tip at `inner`. The tip's other
+// opening flows the run's way, and may face any side. It returns false if the catalog has no such
+// pieces.
+fn lay_tip(
+  edit rng: random.Rng,
+  edit board: Board,
+  network: Str,
+  outer: Stop,
+  inner: Stop,
+) -> Bool {
+  is_start = outer.entry is none
+  inward = outer.exit else outer.entry else panic("a long run has two ends")
+  plain = board.catalog.filter(
+    piece => piece.network == network and piece.span is none and not piece.is_fixed
+  )
+
+  lines = plain.filter(piece => flows(piece, inward, is_start))
+  tips = plain.filter(piece => {
+    others = Side.all.filter(side => side != inward.opposite() and piece.opening(side) != :closed)
+    flows(piece, inward.opposite(), not is_start)
+      and others is [other]
+      and flows(piece, other, is_start)
+  })
+
+  if lines.is_empty() or tips.is_empty() { return false }
+  board.place(outer.cell, pick(edit rng, lines))
+  board.place(inner.cell, pick(edit rng, tips))
+  true
+}
+
+fn flows(piece: Piece, side: Side, is_outward: Bool) -> Bool {
+  if is_outward { piece.opening(side).gives_out } else { piece.opening(side).takes_in }
+}
+
+test "starting or stopping on a line's tip builds what going further along the line does" (
+  seed: u32,
+) {
+  var rng = random.new(seed)
+  catalog = crowded_catalog(edit rng)
+  for _ in 0..40 {
+    var board = Board(size, size, catalog)
+    run = long_run(edit rng)
+    stops = run.stops()
+    for stop in stops {
+      if rng.below(2) == 0 { disturb(edit rng, edit board, stop.cell) }
+    }
+
+    network = pick(edit rng, networks)
+    last = stops.size - 1
+    (outer, inner, shorter) = if rng.below(2) == 0 {
+      (stops[0], stops[1], Run { ..run, start: stops[1].cell })
+    } else {
+      (stops[last], stops[last - 1], Run { ..run, end: stops[last - 1].cell })
+    }
+
+    if not lay_tip(edit rng, edit board, network, outer, inner) { continue }
+    is_one_way = rng.below(2) == 0
+    expect outcome(Preview(board, shorter, network, is_one_way))
+      == outcome(Preview(board, run, network, is_one_way))
   }
 }
 
