@@ -27,7 +27,7 @@
 - An upgrade keeps each opening of the old piece, with the same flow. So a run can't reverse a belt, or make a one-way street two-way.
 - The exception is the loose tip of a line: a piece with exactly two openings that's neither fixed nor one end of a crossing. A run that carries on from there bends the tip, and doesn't make a junction, wherever on the line the drag began or ended. So a straight can become a corner, a corner a straight, and either one the end of a crossing.
 - In the middle of a run, a tip's opening needn't be kept if it isn't connected, the run doesn't use it, and the run does use the other one.
-- Where a run starts or ends, a tip's opening needn't be kept if it's the only one that isn't connected and can flow the run's way.
+- Where a run starts or ends, a tip's opening needn't be kept if it's the only one that isn't connected and can flow the run's way, and the run doesn't use it.
 - The sides that a two-way run opens are two-way. A one-way run uses two-way sides only if it has to.
 - A run's end on bare ground joins the open ends that face it, if the catalog has a piece for that. Nowhere else does a spare opening join anything, on the ground or across a span.
 - After that, the piece with the fewest openings wins, then one whose spare openings point along the run, then the cheapest, and then the first in the catalog. So a tee can stand in for a missing corner.

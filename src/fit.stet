@@ -150,7 +150,8 @@ fn opening_before(board: Board, stop: Stop, side: Side) -> Opening? {
 }
 
 // A run that carries on from the tip of a line bends it, and doesn't make a junction with a loose
-// arm. This returns the side of the opening that may move to the run, if just one could.
+// arm. This returns the side of the opening that may move to the run, if just one could and the run
+// doesn't use it already.
 fn loose_tip(board: Board, stop: Stop) -> Side? {
   claim if result is some(side) { board.connection(stop.cell, side) is none }
 
@@ -161,7 +162,7 @@ fn loose_tip(board: Board, stop: Stop) -> Side? {
   loose = Side.all.filter(
     side => could_move(piece, stop, side) and board.connection(stop.cell, side) is none
   )
-  if loose is [side] { side } else { none }
+  if loose is [side] and not stop.has_side(side) { side } else { none }
 }
 
 // Whether the run could move this one of a piece's two openings, if it meets nothing. At an end of

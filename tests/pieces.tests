@@ -118,7 +118,8 @@ fn movable_side(board: Board, stop: Stop) -> Side? {
   }
 
   against: Opening = if stop.entry is none { :inlet } else { :outlet }
-  if loose.filter(side => tip.opening(side) != against) is [only] { only } else { none }
+  [only] = loose.filter(side => tip.opening(side) != against) else return none
+  if used_sides(stop).has(only) { none } else { only }
 }
 
 // Whether anything comes in or goes out by this side of the stop's cell.

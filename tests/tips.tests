@@ -58,9 +58,9 @@ test "a junction keeps its loose arms" {
 
 test "a one-way street is carried over a river, wherever on it a two-way drag began or ended" {
   span = Span { kind: "bridge", reach: 4, side: :east }
-  street = Piece { name: "street", network: "road", price: 1, west: :inlet, east: :outlet }
-  way_on = Piece { ..street, name: "way on", span }
-  way_off = Piece { ..street, name: "way off", span: span.reversed() }
+  street = Piece { name: "straight", network: "road", price: 1, west: :inlet, east: :outlet }
+  way_on = Piece { ..street, name: "ramp", span }
+  way_off = Piece { ..street, name: "ramp", span: span.reversed() }
   var town = board("..~..", sample.catalog() + [street, way_on, way_off])
   (xs, along, tip, piece) = each(
     ([0, 1], run((each(0, 1), 0), (4, 0)), 1, way_on),
