@@ -148,3 +148,12 @@ test "an upgrade doesn't open a crossing that the run only passes" {
   expect town.piece_at(cell((0, 1))) == if is_opened { open } else { shut }
   expect town.partner(cell((0, 1))) is none
 }
+
+test "a run uses a crossing that's there, and doesn't tunnel under its ends" {
+  span = Span { kind: "tunnel", reach: 2, side: :east }
+  mouth = Piece { name: "ramp", network: "road", price: 60, west: :two_way, east: :two_way, span }
+  catalog = sample.catalog() + mouth.rotations()
+  along = run((0, 0), (9, 0))
+  expect shown("..╞....╡..", "road", along, catalog) == "╶─╞....╡─╴"
+  expect Preview(board("..╞....╡..", catalog), along, "road").price == 8 + 10 + 10 + 8
+}
