@@ -35,7 +35,7 @@
 - A price is from 0 to 4,294,967,295, so that a total fits in an Int.
 
 **Crossings**
-- A route has the fewest blockers, then the least distance off the ground, and then the lowest price. So a junction is preferred to a crossing, and a crossing is never used just to save money.
+- A route has the fewest blockers, then the least distance in new spans, and then the lowest price. So a junction, or a crossing that's already there, is preferred to a new crossing, and a crossing is never used just to save money.
 - A new span is straight, and passes anything but a solid obstacle or an end of its own kind in line with it. Spans of different kinds, or at right angles, don't get in each other's way.
 - A connected pair stays connected if a solid obstacle is put between its ends, and a run can follow it.
 - An end pairs with the nearest end of the same network, kind and reach in line with it, if that faces back. A lone end is paired again by a run that goes through it.

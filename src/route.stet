@@ -17,7 +17,8 @@ import ./piece { Span }
 import ./plans { all_met, cuts_nothing, is_chain, is_met, is_plan, is_step }
 
 // The fields are in order of importance, and less is better. So a run leaves the ground only where
-// it has to, even if a crossing would be cheaper.
+// it has to, even if a crossing would be cheaper. Only new crossings add to the distance, or a long
+// one that's already there would lose to two short ones past its ends.
 data Cost { blockers: Int = 0, distance_spanned: Int = 0, price: Int = 0 }
 
 Cost is Ordered
@@ -177,6 +178,7 @@ fn try_landing(
 
   span = longest.span
   landing = routes.size - 1
+  is_built = is_paired(board, brush, stops[longest.takeoff].cell, span)
   for takeoff in reverse max(longest.takeoff, landing - span.reach - 1)..landing {
     invariant counts_blockers(board, brush.network, stops, routes, best)
     invariant if is_bridge(board, brush.network, stops, longest, landing)
@@ -185,7 +187,7 @@ fn try_landing(
     }
 
     var cost = routes[takeoff].cost
-    cost.distance_spanned += landing - takeoff
+    if not is_built or takeoff != longest.takeoff { cost.distance_spanned += landing - takeoff }
     if cost >= best.cost { continue }  // This spares nearly every call of `fit`.
 
     near = fit(board, brush, Need { stop: stops[takeoff], span })

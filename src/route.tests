@@ -28,18 +28,24 @@ fn least_cost(board: Board, brush: Brush, stops: [Stop]) -> (Int, Int, Int) {
 
   costs = choices.map(needs => {
     first = total(board, brush, needs)
-    rest = least_cost(board, brush, stops[first.1 + 1..])
+    covered = needs[needs.size - 1].stop.cell.x - stops[0].cell.x + 1
+    rest = least_cost(board, brush, stops[covered..])
     (first.0 + rest.0, first.1 + rest.1, first.2 + rest.2)
   })
 
   costs.sorted()[0]
 }
 
-// Adds up the blockers, the distance spanned and the price.
+// Adds up the blockers, the distance of new spans and the price.
 fn total(board: Board, brush: Brush, needs: [Need]) -> (Int, Int, Int) {
   var blockers = 0, spanned = 0, price = 0
   for need in needs {
-    if need.span is some(span) { spanned -= span.side.dx * need.stop.cell.x }
+    cell = need.stop.cell
+    if need.span is some(span)
+        and (board.piece_at(cell)?.span != span or board.partner(cell) is none) {
+      spanned -= span.side.dx * cell.x
+    }
+
     match fit(board, brush, need) {
       :keep => {}
       :lay(index) => price += price_to_lay(board, need.stop.cell, board.catalog[index])

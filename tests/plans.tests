@@ -61,7 +61,7 @@ fn crossings(board: Board, request: Request, stops: [Stop]) -> List<Plan> {
     if is_stopped { continue }
     plans.push(Plan {
       choices: [(first.cell, near), (last.cell, far)],
-      distance_spanned: stops.size - 1,
+      distance_spanned: if is_new { stops.size - 1 } else { 0 },
     })
   }
 
