@@ -1,8 +1,10 @@
 // Previews have to be quick, since a game makes one after each move of the pointer. These tests
 // fail by going over the limit on a test's steps.
 
-import track { Board, Piece, Preview, Span }
+import random
+import track { Board, Cell, Piece, Preview, Run, Side, Span }
 import ../demo/sample
+import ./generators { disturb, networks, pick }
 import ./helpers { cell, run }
 
 fn catalog_with_reach(reach: Size) -> List<Piece> {
@@ -31,4 +33,42 @@ test "a short drag is quick on a vast board, even if bridges can be of any lengt
   var town = Board(side, side, catalog_with_reach(side))
   town.obstruct(cell((1, 0)))
   expect Preview(town, run((0, 0), (2, 0)), "road").commit(edit town) == 80
+}
+
+// At this length, work that grows with its square, or with the reach, goes over the limit.
+const long = 50_000
+
+test "a long drag takes time in proportion to its length, whatever is in its way" (seed: u32) {
+  var rng = random.new(seed)
+  side = 1 << 40
+  var town = Board(side, side, catalog_with_reach(side))
+  heading = pick(edit rng, Side.all)
+  start = Cell { x: side / 2, y: side / 2 }
+
+  // The run goes through a few stretches, each of which repeats a short pattern.
+  var pattern = Board(3, 1, town.catalog)
+  for at in 0..long {
+    if at % (long / 4) == 0 {
+      for x in 0..pattern.width { disturb(edit rng, edit pattern, cell((x, 0))) }
+    }
+
+    source = cell((at % pattern.width, 0))
+    here = start.toward(heading, at)
+    if pattern.piece_at(source) is some(piece) { town.place(here, piece) }
+    if pattern.obstacle_at(source) is some(obstacle) { town.obstruct(here, obstacle) }
+  }
+
+  // Half of the time, a bridge passes over all of it.
+  if rng.below(2) == 0 {
+    ramps = town.catalog.filter(piece => piece.name == "ramp")
+    for (at, facing) in [(-1, heading), (long, heading.opposite())] {
+      ramp =
+        ramps.first_where(piece => piece.spans_toward(facing)) else panic("ramps face each way")
+      town.place(start.toward(heading, at), ramp)
+    }
+  }
+
+  along = Run { start, end: start.toward(heading, long - 1) }
+  preview = Preview(town, along, pick(edit rng, networks))
+  expect preview.ghosts.size + preview.blockers.size <= long
 }
