@@ -1,6 +1,7 @@
 // The grid and what stands on it, and which of its pieces are connected.
 
 import ./connections { ends_span, is_clear, is_connected, is_outside_pairs }
+import ./ends { Ends }
 import ./grid { Cell, Side, distance }
 import ./piece { Piece, Span }
 
@@ -16,11 +17,24 @@ pub type Board {
   pub readonly height: Size,
   pub readonly catalog: List<Piece>,
   tiles: Map<Cell, Tile>,
+  ends: Ends,
 }
   claim every cell, tile in @tiles {
     0 <= cell.x < @width
       and 0 <= cell.y < @height
       and if tile is :piece(index) { index < @catalog.size }
+  }
+
+  // The index of crossings' ends is never out of date.
+  claim every cell: Cell {
+    every network: Text {
+      every span: Span {
+        @ends.has(cell, network, span)
+          == (@tiles.get(cell) is some(:piece(index))
+            and @catalog.get(index) is some(piece)
+            and piece.stops_span(network, span))
+      }
+    }
   }
 
 pub type PlaceError = off_board | not_in_catalog
@@ -36,7 +50,7 @@ PlaceError is Shown {
 
 // Makes an empty board, whose top left cell is (0, 0).
 pub fn Board.new(width: Size, height: Size, take catalog: List<Piece>) -> Board {
-  Board { width, height, catalog, tiles: Map() }
+  Board { width, height, catalog, tiles: Map(), ends: Ends() }
 }
 
 pub fn Board.has(self, cell: Cell) -> Bool { 0 <= cell.x < @width and 0 <= cell.y < @height }
@@ -73,16 +87,30 @@ pub fn Board.place(edit self, cell: Cell, piece: Piece) fails PlaceError {
 
   if not @has(cell) { fail :off_board }
   index = @catalog.find(piece) else fail :not_in_catalog
-  @tiles[cell] = :piece(index)
+  @set(cell, :piece(index))
 }
 
 // Puts an obstacle down, in place of whatever was there.
 pub fn Board.obstruct(edit self, cell: Cell, obstacle: Obstacle = :spannable) fails PlaceError {
   if not @has(cell) { fail :off_board }
-  @tiles[cell] = :obstacle(obstacle)
+  @set(cell, :obstacle(obstacle))
 }
 
-pub fn Board.clear(edit self, cell: Cell) { _ = @tiles.swap_remove(cell) }
+pub fn Board.clear(edit self, cell: Cell) { @set(cell, none) }
+
+fn Board.set(edit self, cell: Cell, tile: Tile?) {
+  proved require tile is none or @has(cell)
+  proved require if tile is some(:piece(index)) { index < @catalog.size }
+
+  before = if tile is some(next) { @tiles.put(cell, next) } else { @tiles.swap_remove(cell) }
+  if before is some(:piece(index)) and @catalog[index].span is some(span) {
+    @ends.set(cell, @catalog[index].network, span, false)
+  }
+
+  if tile is some(:piece(index)) and @catalog[index].span is some(span) {
+    @ends.set(cell, @catalog[index].network, span, true)
+  }
+}
 
 // Returns the cell that the piece here is connected to through this side, whichever way it flows.
 // That's its neighbor, or the other end of its span.
@@ -145,11 +173,6 @@ fn Board.next_span_end(self, cell: Cell, network: Str, span: Span) -> Cell? {
     if @has(cell) { is_clear(self, cell, network, span, span.reach + 2) }
   }
 
-  for gap in 0..span.reach + 1 {
-    far_cell = cell.toward(span.side, gap + 1)
-    if not @has(far_cell) { return none }
-    if @piece_at(far_cell) is some(far) and far.stops_span(network, span) { return far_cell }
-  }
-
-  none
+  far = try @ends.next(cell, network, span)
+  if (far.x - cell.x).abs() + (far.y - cell.y).abs() <= span.reach + 1 { far } else { none }
 }
