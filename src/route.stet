@@ -29,6 +29,10 @@ data Crossing { takeoff: Size, span: Span }
 // The best way through some first stops. It ends with its crossing, or else on the ground.
 data Route { cost: Cost, crossing: Crossing? = none }
 
+// A stop that a new crossing might leave from, and the cost of getting there. Choosing the piece
+// for that end is slow, so its price is only added once it might be part of the best route.
+data Takeoff { at: Size, cost: Cost, is_priced: Bool = false }
+
 // Lists, in order, the stops that need a piece. Those that a crossing passes are left out.
 internal fn route(board: Board, brush: Brush, stops: [Stop]) -> List<Need> {
   // No stop is left out unless a crossing passes it.
@@ -46,6 +50,7 @@ internal fn route(board: Board, brush: Brush, stops: [Stop]) -> List<Need> {
   // For each kind of span, this holds the longest crossing that nothing has cut short so far.
   spans = spans_of(board, brush)
   var longest = spans.map(span => Crossing { takeoff: 0, span })
+  var takeoffs = spans.map(_ => Heap<Takeoff>())
   var routes: List<Route> = [Route { cost: Cost {} }]
   for at in 0..stops.size {
     // Each route's crossing can be built, and it has a blocker only if what's there gives no way
@@ -53,7 +58,7 @@ internal fn route(board: Board, brush: Brush, stops: [Stop]) -> List<Need> {
     invariant all_land(board, brush.network, stops, routes)
       and all_weigh_blockers(board, brush.network, stops, routes)
 
-    best = next_route(board, brush, stops, routes, longest)
+    best = next_route(board, brush, stops, routes, longest, edit takeoffs)
     routes.push(best)
     for done, edit crossing in longest {
       invariant longest.size == spans.size and every kind, each in longest {
@@ -77,6 +82,7 @@ fn next_route(
   stops: [Stop],
   routes: [Route],
   longest: [Crossing],
+  edit takeoffs: [Heap<Takeoff>],
 ) -> Route {
   proved require 0 < routes.size <= stops.size, every each in routes { each.cost.blockers >= 0 }
   proved require every crossing in longest {
@@ -108,7 +114,7 @@ fn next_route(
     }
 
     if stop.entry == crossing.span.side.opposite() {
-      try_landing(board, brush, stops, routes, crossing, edit best)
+      try_landing(board, brush, stops, routes, crossing, edit takeoffs[tried], edit best)
     }
   }
 
@@ -160,6 +166,7 @@ fn try_landing(
   stops: [Stop],
   routes: [Route],
   longest: Crossing,
+  edit takeoffs: Heap<Takeoff>,
   edit best: Route,
 ) {
   proved require 0 < routes.size <= stops.size, every each in routes { each.cost.blockers >= 0 }
@@ -178,27 +185,64 @@ fn try_landing(
 
   span = longest.span
   landing = routes.size - 1
-  is_built = is_paired(board, brush, stops[longest.takeoff].cell, span)
-  for takeoff in reverse max(longest.takeoff, landing - span.reach - 1)..landing {
-    invariant counts_blockers(board, brush.network, stops, routes, best)
-    invariant if is_bridge(board, brush.network, stops, longest, landing)
-        and takeoff <= longest.takeoff {
-      best.cost.blockers <= routes[longest.takeoff].cost.blockers
-    }
+  earliest = max(longest.takeoff, landing - span.reach - 1)
+  if earliest >= landing { return }
+  takeoffs.push(Takeoff { at: landing - 1, cost: routes[landing - 1].cost }, is_better)
 
-    var cost = routes[takeoff].cost
-    if not is_built or takeoff != longest.takeoff { cost.distance_spanned += landing - takeoff }
-    if cost >= best.cost { continue }  // This spares nearly every call of `fit`.
+  // No new crossing can start inside a pair of its own kind.
+  is_built = is_paired(board, brush, stops[earliest].cell, span)
+  takeoff = if is_built {
+    earliest
+  } else {
+    best_takeoff(board, brush, stops[..landing], span, earliest, best.cost, edit takeoffs)
+      else return
+  }
 
-    near = fit(board, brush, Need { stop: stops[takeoff], span })
+  near = fit(board, brush, Need { stop: stops[takeoff], span })
+  far = fit(board, brush, Need { stop: stops[landing], span: span.reversed() })
+  if near is :blocked(_) or far is :blocked(_) { return }
+
+  var cost = routes[takeoff].cost
+  if not is_built { cost.distance_spanned += landing - takeoff }
+  cost = cost.plus(board, stops[takeoff].cell, near).plus(board, stops[landing].cell, far)
+  if cost < best.cost { best = Route { cost, crossing: Crossing { takeoff, span } } }
+}
+
+// Finds the best start for a new crossing that lands just after these stops, if it might beat the
+// cost so far. Each takeoff is priced at most once, and dropped when it's of no more use.
+fn best_takeoff(
+  board: Board,
+  brush: Brush,
+  passed: [Stop],
+  span: Span,
+  earliest: Size,
+  to_beat: Cost,
+  edit takeoffs: Heap<Takeoff>,
+) -> Size? {
+  claim if result is some(at) { earliest <= at < passed.size }
+
+  loop {
+    next = copy try takeoffs.peek()
+    if next.cost_to(passed.size) >= to_beat { return none }
+    is_in_reach = earliest <= next.at < passed.size
+    if is_in_reach and next.is_priced { return next.at }
+
+    takeoffs.pop(is_better)
+    if not is_in_reach { continue }
+    stop = passed[next.at]
+    near = fit(board, brush, Need { stop, span })
     if near is :blocked(_) { continue }
-    far = fit(board, brush, Need { stop: stops[landing], span: span.reversed() })
-    if far is :blocked(_) { return }
-
-    cost = cost.plus(board, stops[takeoff].cell, near).plus(board, stops[landing].cell, far)
-    if cost < best.cost { best = Route { cost, crossing: Crossing { takeoff, span } } }
+    cost = next.cost.plus(board, stop.cell, near)
+    takeoffs.push(Takeoff { ..next, cost, is_priced: true }, is_better)
   }
 }
+
+fn Takeoff.cost_to(self, landing: Int) -> Cost {
+  Cost { ..@cost, distance_spanned: @cost.distance_spanned + landing - @at }
+}
+
+// The order is the same for every landing. In a tie, the shorter span wins.
+fn is_better(a: Takeoff, b: Takeoff) -> Bool { (a.cost_to(0), b.at) < (b.cost_to(0), a.at) }
 
 fn Cost.plus(self, board: Board, cell: Cell, choice: Fit) -> Cost {
   match choice {
