@@ -47,7 +47,6 @@ proof fn laid_run_is_complete(board: Board, network: Str, run: Run, stops: [Stop
 
   claim is_complete(board, network, run)
 
-  stop_is_on_run(run, stops, stops.size - 1)
   prove every at in 1..stops.size { leads(board, network, stops[at - 1].cell, stops[at].cell) } by {
     next_stop_is_adjacent(run, stops, at)
   }
