@@ -3,6 +3,7 @@
 // Crossing each obstacle as it comes isn't enough, since one crossing may have to start early or
 // cover several. So this finds the best route through the first stop, then through the first two,
 // and so on. Each one extends an earlier route by a stop on the ground or by a whole crossing.
+// Each kind of span keeps a heap of the stops that it could leave from, with the best on top.
 
 part proofs/followed, proofs/route
 
@@ -220,8 +221,11 @@ fn best_takeoff(
   edit takeoffs: Heap<Takeoff>,
 ) -> Size? {
   claim if result is some(at) { earliest <= at < passed.size }
+  claim terminates
 
   loop {
+    decreases takeoffs.items().sum(each => if each.is_priced { 1 } else { 2 })
+
     next = copy try takeoffs.peek()
     if next.cost_to(passed.size) >= to_beat { return none }
     is_in_reach = earliest <= next.at < passed.size
