@@ -4,6 +4,9 @@
 - **What does an upgrade cost?** SPEC.md doesn't say. It costs the new piece's price less the old one's, and never less than nothing.
 - **Is an opening that meets nothing a connection?** It's taken not to be. A connection is between two pieces.
 - **Is a crossing always a pair?** It's taken to be. All of a piece's sides are joined to each other, so there's no one-cell piece in which two lines pass without meeting.
+- **Is a drag along part of a bridge "already complete"?** Only if it goes through one of the bridge's ends. A drag between them is taken to mean the ground below, so it's charged for a second road there, or is blocked by the water. One that stops where another road passes under the bridge is blocked. Counting these as complete would make them free, but nobody could then lay a road along the ground under a bridge.
+- **Is a belt complete when it's dragged backward?** It's taken not to be. The drag is blocked as `wrong_way`, and changes nothing.
+- **Should a run always use a crossing that's already there?** It's taken to, unless that leaves more blockers or needs more new spans. So it keeps to an old bridge even where the water below has gone.
 
 ## Rules that must always hold
 1. Laying a run never breaks a connection that I already had, on the ground or across a span.
@@ -30,7 +33,7 @@
 - Where a run starts or ends, a tip's opening needn't be kept if it's the only one that isn't connected and can flow the run's way, and the run doesn't use it.
 - The sides that a two-way run opens are two-way. A one-way run uses two-way sides only if it has to.
 - A run's end on bare ground joins the open ends that face it, if the catalog has a piece for that. Nowhere else does a spare opening join anything, on the ground or across a span.
-- After that, the piece with the fewest openings wins, then one whose spare openings point along the run, then the cheapest, and then the first in the catalog. So a tee can stand in for a missing corner.
+- After that, the piece with the fewest openings wins, then one whose unused openings, old or new, all point along the run, then the cheapest, and then the first in the catalog. So a tee can stand in for a missing corner.
 - A click lays one piece, chosen in the same way.
 - A price is from 0 to 4,294,967,295, so that a total fits in an Int.
 

@@ -52,7 +52,7 @@ That lays a straight, two ramps, a corner and another straight, and leaves 388. 
 
 | Name | What it's for |
 |-|-|
-| `Piece` | Each side is `:closed`, `:two_way`, `:inlet` or `:outlet`. Only pieces of one `network` connect. A `span` makes the piece one end of a bridge or tunnel, and one-way pieces need an entrance and an exit. Mark a station or a machine `is_fixed`, so that runs join it but never lay or replace it. |
+| `Piece` | Each side is `:closed`, `:two_way`, `:inlet` or `:outlet`. Only pieces of one `network` connect. A `span` makes the piece one end of a bridge or tunnel. The span's side has to be open, and one-way pieces need an entrance and an exit. Mark a station or a machine `is_fixed`, so that runs join it but never lay or replace it. |
 | `Board` | `place`, `obstruct` and `clear` set cells directly, to load a level or to bulldoze. An obstacle is `:spannable` or `:solid`. `piece_at`, `obstacle_at` and `occupied_cells` read cells. `connection(cell, side)` says where a side leads, and `partner(cell)` finds a crossing's other end. |
 | `Drag` | `move_to` follows the pointer, `flip` moves the corner to the other side, and `run` returns the run. The first clear movement decides the bend, and going back to the starting cell undecides it. Without a `tile_size`, points are cells. |
 | `Run` | A start, an end and a bend, which you can also write yourself. North is toward smaller y. |
@@ -61,7 +61,7 @@ That lays a straight, two ramps, a corner and another straight, and leaves 388. 
 
 NOTES.md says how a piece is chosen when several would do.
 
-A preview's time grows with the run's length, and with the reach of your crossings. In bench/main.stet, a run of 8,191 cells over 1,024 rivers, on a board with a million pieces, takes about 10 ms with a reach of 64, and 80 ms with a reach of 4,096. With that reach, a run as long that's blocked at most of its cells can take 20 seconds or more.
+A preview's time grows with the run's length and the size of the catalog, but not with the board's size or a crossing's reach. In bench/main.stet, a run of 8,191 cells over 1,024 rivers, on a board with a million pieces, takes about 10 ms.
 
 ## What's proved
 
@@ -72,21 +72,23 @@ These hold for every catalog, board and run, in any call that returns.
 - A commit lays exactly the preview's ghosts, changes no other cell, and returns the preview's price, which is the total of the ghosts' prices.
 - An up-to-date preview with no blockers is always built. A commit that's refused changes nothing.
 - A committed run is complete: its network's pieces lead along it from end to end, in the direction of the drag. An end with no such piece may lie partway along a crossing that the run goes through. src/complete.stet defines this.
-- A run that's already complete has no ghosts, no blockers and no price, however its crossings overlap and whatever they pass. So repeating a committed drag is free.
+- A run that's already complete has no ghosts, no blockers and no price, however its crossings overlap and whatever they pass. So repeating a committed drag is free. A drag that stays between a crossing's two ends doesn't count as complete, and builds on the ground.
 - A run's stops are the cells of its two legs, in order.
 - Every blocker is on the run. It says `off_board`, `obstacle` or `other_network` exactly when that's true of its cell, and an end that's off the board always has one.
 - A drag's run goes from the cell that was pressed to the one under the pointer. A bend that's decided stays while the pointer is out of the starting cell, coming back undecides it, and a flip always changes it.
 
 ## What's only tested
 
-The proofs don't say that a run gets the best pieces, or that an incomplete run which could be built isn't blocked. The first three items here check that on random catalogs and boards, against a plain version of NOTES.md that makes its own choices.
+For a run that isn't complete yet, the proofs don't say that it gets the best pieces, that it uses what's there, or that it's built whenever it could be. The first three items here check that on random catalogs and boards, against a plain version of NOTES.md that makes its own choices.
 
 - Which piece a cell gets when several would do, whether it's blocked, and whether that's for `wrong_way`, `crossing` or `no_piece` (tests/pieces.tests).
 - The route is a best one, compared with trying every route in any direction and around a corner, and no new span passes a solid obstacle (tests/plans.tests).
 - Which crossing an incomplete run follows, when it starts or stops along several (tests/plans.tests).
+- Repeating a drag after some of its ground pieces were cleared lays just those again (tests/repairs.tests).
 - A run joins nothing that it only passes. It bends a line's loose tip, wherever on the line it began, and keeps every other opening in its middle (tests/rules.tests).
-- Which movement decides a drag's bend. One move is proved to follow the rule, but the point that it's measured from after coming back is only tested, on random paths (src/drag.tests).
+- Which movement decides a drag's bend. One move is proved to follow the rule, but the point that it's measured from is only tested, on random paths. So is a flip made before the pointer has left the starting cell, by one example (src/drag.tests).
 - The small helpers that the claims share with the code are right, such as those that read a cell or a piece's side. tests/rules.tests checks the main rules again, with a separate model of connections.
+- A preview stays quick on a long run, a vast board and with any reach (tests/speed.tests).
 - A piece's rotations, and what `obstruct` and `clear` do.
 
 Some indexes and sums are checked at run time, and `Cell.toward` panics if a coordinate leaves the range of an Int.
