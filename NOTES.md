@@ -1,22 +1,27 @@
 # Notes
 
 ## Open questions
-- **What does an upgrade cost?** SPEC.md doesn't say. It costs the new piece's price less the old one's, and never less than nothing.
-- **Is an opening that meets nothing a connection?** It's taken not to be. A connection is between two pieces.
-- **Is a crossing always a pair?** It's taken to be. All of a piece's sides are joined to each other, so there's no one-cell piece in which two lines pass without meeting.
-- **Is a drag along part of a bridge "already complete"?** Only if it goes through one of the bridge's ends. A drag between them is taken to mean the ground below, so it's charged for a second road there, or is blocked by the water. One that stops where another road passes under the bridge is blocked. Counting these as complete would make them free, but nobody could then lay a road along the ground under a bridge.
-- **Is a belt complete when it's dragged backward?** It's taken not to be. The drag is blocked as `wrong_way`, and changes nothing.
-- **Should a run always use a crossing that's already there?** It's taken to, unless that leaves more blockers or needs more new spans. So it keeps to an old bridge even where the water below has gone.
+- **Does a removal ignore the cells along another network's crossing?** It's taken not to. Removing road along a belt's tunnel takes up the road that lies above it.
+- **What does a removal show when it's blocked as `crossing`?** It's taken to show all of its changes and their refund, even in the blocked cells.
+- **Is a crossing's end judged again once its other end has gone because of it?** It's taken not to be. Say that a tunnel's exit also takes in from the side, and loses its outlet. It's emptied if no piece keeps both inlets, even if one would keep the side inlet alone.
 
 ## Rules that must always hold
 1. Laying a run never breaks a connection that I already had, on the ground or across a span.
 2. Only pieces from my catalog are ever laid.
 3. I get exactly the pieces that the preview showed, at the price that it showed, or else nothing changes.
-4. Dragging over a run that's already complete changes nothing and costs nothing.
+4. Laying a run that's already complete changes nothing and costs nothing.
 5. A run that I've paid for is connected from end to end, in the direction that I dragged.
 6. Nothing is built on an obstacle, on another network's piece or off the board.
+7. A line that only crosses a removal's drag still runs through that cell, with the same flow. A click isn't crossed: it empties its cell.
+8. A removal never connects two pieces that weren't connected.
+9. I get exactly the changes and the refund that a removal's preview showed, with no new piece from outside my catalog, or else nothing changes.
+10. No mix of laying and removing makes money: my money plus the prices of all the pieces on the board never goes up.
 
 ## Other rules
+
+**Connections**
+- A connection is between two pieces. An opening that meets nothing isn't one.
+- All of a piece's sides are joined to each other. So a crossing is always a pair, and there's no one-cell piece in which two lines pass without meeting.
 
 **Drags**
 - A movement decides the bend once it has left the starting cell, is at least half a tile long, and isn't exactly diagonal. Until then the longer direction goes first, or the horizontal one in a tie.
@@ -24,6 +29,7 @@
 - If either end of a run is off the board, its preview has just those blockers, and no ghosts.
 - A blocked cell gives the first reason that applies, of `obstacle`, `other_network`, `wrong_way`, `crossing` and `no_piece`.
 - A blocked preview still has ghosts, and a price, for the cells that could be built.
+- A belt that's laid over backward isn't complete. The drag is blocked as `wrong_way`, and changes nothing.
 
 **Choosing a piece**
 - A piece that already carries the run is left alone, even a one-way piece under a two-way drag that goes its way.
@@ -35,11 +41,27 @@
 - A run's end on bare ground joins the open ends that face it, if the catalog has a piece for that. Nowhere else does a spare opening join anything, on the ground or across a span.
 - After that, the piece with the fewest openings wins, then one whose unused openings, old or new, all point along the run, then the cheapest, and then the first in the catalog. So a tee can stand in for a missing corner.
 - A click lays one piece, chosen in the same way.
+- An upgrade costs the new piece's price less the old one's, and never less than nothing.
 - A price is from 0 to 4,294,967,295, so that a total fits in an Int.
 
 **Crossings**
 - A route has the fewest blockers, then the least distance in new spans, and then the lowest price. So a junction, or a crossing that's already there, is preferred to a new crossing, and a crossing is never used just to save money.
+- A run always uses a crossing that's already there, unless that leaves more blockers or needs more new spans. So it keeps to an old bridge even where the water below has gone.
 - A new span is straight, and passes anything but a solid obstacle or an end of its own kind in line with it. Spans of different kinds, or at right angles, don't get in each other's way.
 - A connected pair stays connected if a solid obstacle is put between its ends, and a run can follow it.
 - An end pairs with the nearest end of the same network, kind and reach in line with it, if that faces back. A lone end is paired again by a run that goes through it.
 - A drag that goes through one end of a crossing, and starts or stops partway along it, counts that part as complete, unless that cell has a piece of the run's network. If several crossings overlap there, it follows the one that leaves the fewest blockers, and then the fewest pieces to lay. The same goes if it starts along one crossing and stops along another, and the first passes over the way onto the second.
+- A drag that stays between a crossing's ends means the ground below. So it's charged for a second road there, or is blocked by the water, and one that stops where another road passes under the bridge is blocked.
+
+**Removing**
+- A removal takes up the line that the drag follows, whichever way that flows. Only its network's pieces change, and never a fixed one. It passes empty cells, obstacles and other networks, and refunds 0 if it finds nothing.
+- A piece on the run loses its openings on the sides by which the run enters and leaves its cell. One with no such opening is left alone. A click empties its cell, whatever that piece's openings.
+- Each piece is judged on the board as it was. Its "other connections" are those on the sides that it doesn't lose.
+  1. With no other connections, the cell is emptied.
+  2. Otherwise it gets a catalog piece of the network that keeps them all, isn't fixed, and costs no more than the old one. That has only openings that the old one had and doesn't lose, each with the same flow, and each with the same span or lack of one. It has no span but the old one's, on a side that isn't lost. The fewest openings wins, then the cheapest, and then the first in the catalog.
+  3. If there's no such piece, the old one stays as it is, provided that it takes in at one of its other connections and gives out at a different one. That goes by its own openings, so a two-way side does both. Otherwise the cell is emptied.
+- Where the drag leaves an end of a connected crossing by its span's side, it ignores the cells between that crossing's ends. An end that's ignored makes it ignore nothing more.
+- When one end of a connected crossing is emptied, or gets a piece with no span, the other end loses the opening on its span's side too, even if it's off the run or ignored. What's left there is chosen in the same way.
+- A cell's refund is the old piece's price, less that of any new one.
+- Just two things block a removal. If either end of the run is off the board, it has just those blockers, and no changes. And if two ends that weren't connected would become a connected pair, each end of their kind that's taken from between them is blocked as `crossing`, even if it's off the run.
+- A removal's preview takes no longer on a larger board, or with a longer reach.
