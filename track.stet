@@ -1,4 +1,4 @@
-// Turns a drag across a tile grid into a previewed run of roads, pipes or belts.
+// Turns a drag across a tile grid into a previewed run of roads, pipes or belts, or takes one up.
 
 pub module
 
@@ -6,8 +6,10 @@ import ./src/board
 import ./src/drag
 import ./src/fit
 import ./src/grid
+import ./src/leftover
 import ./src/piece
 import ./src/preview
+import ./src/removal
 
 pub type Side = grid.Side
 pub type Cell = grid.Cell
@@ -32,3 +34,6 @@ pub type Blocker = fit.Blocker
 pub type Ghost = preview.Ghost
 pub type Preview = preview.Preview
 pub type CommitError = preview.CommitError
+
+pub type Change = leftover.Change
+pub type Removal = removal.Removal

@@ -1,4 +1,4 @@
-import track { Bend, Board, Cell, Piece, Preview, Run }
+import track { Bend, Board, Cell, Piece, Preview, Removal, Run }
 import ../demo/sample
 
 pub fn cell(at: (Int, Int)) -> Cell { Cell { x: at.0, y: at.1 } }
@@ -16,6 +16,23 @@ pub fn board(picture: Str, catalog: [Piece] = sample.catalog()) -> Board {
 pub fn shown(picture: Str, network: Str, along: Run, catalog: [Piece] = sample.catalog()) -> Text {
   before = board(picture, catalog)
   sample.draw(before, Preview(before, along, network)).replace("\n", " ")
+}
+
+// Draws what a removal's preview would leave, and gives its refund.
+pub fn removed(
+  picture: Str,
+  network: Str,
+  along: Run,
+  catalog: [Piece] = sample.catalog(),
+) -> (Text, Int) {
+  var town = board(picture, catalog)
+  removal = Removal(town, along, network)
+  expect removal.can_remove()
+  for at, change in removal.changes {
+    if change.leaves is some(piece) { town.place(at, piece) } else { town.clear(at) }
+  }
+
+  (sample.draw(town).replace("\n", " "), removal.refund)
 }
 
 pub fn catalog_without(names: [Str]) -> List<Piece> {

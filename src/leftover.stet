@@ -1,0 +1,62 @@
+// Chooses what a removal leaves in one cell.
+
+import ./board { Board }
+import ./grid { Side, Stop }
+import ./piece { Piece, Price }
+
+// What a removal would do to a cell. If it leaves no piece, the cell is emptied.
+pub data Change { removes: Piece, leaves: Piece?, refund: Price }
+
+// Works out what's left once the stop's sides are taken up. Returns none if the cell stays as it
+// is.
+internal fn change_at(board: Board, network: Str, stop: Stop) -> Change? {
+  before = try board.piece_at(stop.cell)
+  if before.network != network or before.is_fixed { return none }
+
+  emptied = Change { removes: before, leaves: none, refund: before.price }
+  is_click = stop.entry is none and stop.exit is none
+  if is_click { return emptied }
+  if not Side.all.any(side => stop.has_side(side) and before.opening(side) != :closed) {
+    return none
+  }
+
+  others = Side.all.filter(
+    side => not stop.has_side(side) and board.connection(stop.cell, side) is not none
+  )
+  if others.is_empty() { return emptied }
+
+  candidates = board.catalog.filter(piece => can_stand_in(piece, before, stop, others))
+  if candidates.min_by(piece => (count_openings(piece), piece.price)) is some(piece) {
+    return Change { removes: before, leaves: piece, refund: before.price - piece.price }
+  }
+
+  if flows_through(before, others) { none } else { emptied }
+}
+
+// Whether the piece may take the old one's place, where that has other connections on these sides.
+fn can_stand_in(piece: Piece, before: Piece, stop: Stop, others: [Side]) -> Bool {
+  piece.network == before.network
+    and not piece.is_fixed
+    and piece.price <= before.price
+    and others.all(side => piece.opening(side) != :closed)
+    and (piece.span is none or piece.span == before.span)
+    and Side.all.all(side => {
+      is_unused = piece.opening(side) == :closed and not piece.spans_toward(side)
+      is_unused or (not stop.has_side(side) and is_alike(piece, before, side))
+    })
+}
+
+fn is_alike(piece: Piece, other: Piece, side: Side) -> Bool {
+  piece.opening(side) == other.opening(side)
+    and piece.spans_toward(side) == other.spans_toward(side)
+}
+
+fn count_openings(piece: Piece) -> Int { Side.all.count(side => piece.opening(side) != :closed) }
+
+// Whether the piece takes in at one of these sides, and gives out at a different one.
+fn flows_through(piece: Piece, sides: [Side]) -> Bool {
+  sides.any(entry => {
+    piece.opening(entry).takes_in
+      and sides.any(exit => exit != entry and piece.opening(exit).gives_out)
+  })
+}

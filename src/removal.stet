@@ -1,0 +1,38 @@
+// Shows what a removal would take up.
+
+import ./board { Board }
+import ./fit { Blocker }
+import ./grid { Cell, Run }
+import ./leftover { Change, change_at }
+
+// The preview of taking up a line.
+pub data Removal {
+  // What was asked for.
+  run: Run,
+  network: Text,
+  // Only the cells that would change, in the order of the run.
+  changes: Map<Cell, Change> = Map(),
+  // The total of the changes' refunds.
+  refund: Int = 0,
+  // The cells that prevent removing.
+  blockers: Map<Cell, Blocker> = Map(),
+}
+
+pub fn Removal.can_remove(self) -> Bool { @blockers.is_empty() }
+
+// Works out what taking up the line that the run follows would do, whichever way that line flows.
+pub fn Removal.new(board: Board, run: Run, network: Str) -> Removal {
+  var removal = Removal { run, network }
+  for cell in [run.start, run.end] {
+    if not board.has(cell) { removal.blockers[cell] = :off_board }
+  }
+
+  if not removal.can_remove() { return removal }
+
+  for stop in run.stops() {
+    if change_at(board, network, stop) is some(change) { removal.changes[stop.cell] = change }
+  }
+
+  for _, change in removal.changes { removal.refund += change.refund }
+  removal
+}
