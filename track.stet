@@ -37,3 +37,4 @@ pub type CommitError = preview.CommitError
 
 pub type Change = leftover.Change
 pub type Removal = removal.Removal
+pub type RemovalError = removal.RemovalError

@@ -1,4 +1,4 @@
-// Shows what a removal would take up.
+// Shows what a removal would take up, and takes it up.
 
 import ./board { Board }
 import ./fit { Blocker }
@@ -35,4 +35,34 @@ pub fn Removal.new(board: Board, run: Run, network: Str) -> Removal {
 
   for _, change in removal.changes { removal.refund += change.refund }
   removal
+}
+
+// `stale` means that the same removal would now be previewed differently.
+pub type RemovalError = blocked | stale
+
+RemovalError is Shown {
+  fn text(self) -> Text {
+    match self {
+      :blocked => "something prevents removing this line"
+      :stale => "this preview no longer matches the board"
+    }
+  }
+}
+
+// Makes the changes, and returns the refund. If it fails, nothing has changed.
+pub fn Removal.commit(self, edit board: Board) -> Int fails RemovalError {
+  // As in laying, no preview is trusted: it may be old, edited or another board's.
+  current = Removal(board, @run, @network)
+  if current != self { fail :stale }
+  if not current.can_remove() { fail :blocked }
+
+  for cell, change in current.changes {
+    if change.leaves is some(piece) {
+      board.place(cell, piece) catch _ { panic("what's left is a catalog piece, on the board") }
+    } else {
+      board.clear(cell)
+    }
+  }
+
+  current.refund
 }

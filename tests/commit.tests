@@ -1,4 +1,4 @@
-import track { Preview }
+import track { Preview, Removal }
 import ../demo/sample
 import ./helpers { board, cell, run }
 
@@ -41,4 +41,42 @@ test "an edited preview is refused" {
   var town = board("...")
   preview = Preview(town, run((0, 0), (2, 0)), "road")
   expect Preview { ..preview, price: 0 }.commit(edit town) fails :stale
+}
+
+test "a removal can't be refunded twice" {
+  var town = board("D──.│.→#")
+  along = run((0, 0), (7, 0))
+  removal = Removal(town, along, "road")
+  expect removal.commit(edit town) == 20
+  expect removal.commit(edit town) fails :stale
+
+  again = Removal(town, along, "road")
+  expect again.changes.is_empty() and again.commit(edit town) == 0
+  expect sample.draw(town) == "D...│.→#"
+}
+
+test "a blocked removal takes nothing up" {
+  var town = board("╶─╴")
+  expect Removal(town, run((0, 0), (3, 0)), "road").commit(edit town) fails :blocked
+  expect sample.draw(town) == "╶─╴"
+}
+
+test "a removal is stale once a line joins it, but not after a change elsewhere" {
+  var town = board("╶─╴ ... ...")
+  along = run((0, 0), (2, 0))
+  first = Removal(town, along, "road")
+  _ = Preview(town, run((1, 0), (1, 1)), "road").commit(edit town)
+  expect first.commit(edit town) fails :stale
+
+  second = Removal(town, along, "road")
+  town.obstruct(cell((0, 2)))
+  expect second.commit(edit town) == 26
+  expect sample.draw(town) == ".╷.\n.╵.\n~.."
+}
+
+test "an edited removal is refused" {
+  var town = board("╶─╴")
+  removal = Removal(town, run((0, 0), (2, 0)), "road")
+  expect Removal { ..removal, refund: 1000 }.commit(edit town) fails :stale
+  expect sample.draw(town) == "╶─╴"
 }

@@ -18,7 +18,7 @@ pub fn shown(picture: Str, network: Str, along: Run, catalog: [Piece] = sample.c
   sample.draw(before, Preview(before, along, network)).replace("\n", " ")
 }
 
-// Draws what a removal's preview would leave, and gives its refund.
+// Commits a removal, and returns a picture of what's left, and the refund.
 pub fn removed(
   picture: Str,
   network: Str,
@@ -26,13 +26,8 @@ pub fn removed(
   catalog: [Piece] = sample.catalog(),
 ) -> (Text, Int) {
   var town = board(picture, catalog)
-  removal = Removal(town, along, network)
-  expect removal.can_remove()
-  for at, change in removal.changes {
-    if change.leaves is some(piece) { town.place(at, piece) } else { town.clear(at) }
-  }
-
-  (sample.draw(town).replace("\n", " "), removal.refund)
+  refund = Removal(town, along, network).commit(edit town)
+  (sample.draw(town).replace("\n", " "), refund)
 }
 
 pub fn catalog_without(names: [Str]) -> List<Piece> {
