@@ -2,10 +2,15 @@
 
 import ./board { Board }
 import ./grid { Side, Stop }
-import ./piece { Piece, Price }
+import ./piece { Piece, Price, Span }
 
 // What a removal would do to a cell. If it leaves no piece, the cell is emptied.
 pub data Change { removes: Piece, leaves: Piece?, refund: Price }
+
+// Returns the old piece's span, if that was a crossing's end and what's left isn't.
+internal fn Change.taken_span(self) -> Span? {
+  if @leaves?.span is none { @removes.span } else { none }
+}
 
 // Works out what's left once the stop's sides are taken up. Returns none if the cell stays as it
 // is.

@@ -2,7 +2,7 @@
 
 import ./board { Board }
 import ./fit { Blocker }
-import ./grid { Cell, Run }
+import ./grid { Cell, Run, Stop }
 import ./leftover { Change, change_at }
 
 // The preview of taking up a line.
@@ -10,7 +10,7 @@ pub data Removal {
   // What was asked for.
   run: Run,
   network: Text,
-  // Only the cells that would change, in the order of the run.
+  // Only the cells that would change, in the order of the run, and then the far ends of crossings.
   changes: Map<Cell, Change> = Map(),
   // The total of the changes' refunds.
   refund: Int = 0,
@@ -29,12 +29,52 @@ pub fn Removal.new(board: Board, run: Run, network: Str) -> Removal {
 
   if not removal.can_remove() { return removal }
 
-  for stop in run.stops() {
-    if change_at(board, network, stop) is some(change) { removal.changes[stop.cell] = change }
-  }
-
+  removal.changes = changes_along(board, run, network)
   for _, change in removal.changes { removal.refund += change.refund }
   removal
+}
+
+fn changes_along(board: Board, run: Run, network: Str) -> Map<Cell, Change> {
+  followed = followed_stops(board, run, network)
+  var changes = Map<Cell, Change>(), far_ends = List<Stop>()
+  for cell, stop in followed {
+    change = change_at(board, network, stop) else continue
+    changes[cell] = change
+
+    // If the drag follows both ends of a crossing, each has lost its span's side already.
+    if far_end(board, cell, change) is some(far) and not followed.has(far.cell) {
+      far_ends.push(far)
+    }
+  }
+
+  for stop in far_ends {
+    if change_at(board, network, stop) is some(change) { changes[stop.cell] = change }
+  }
+
+  changes
+}
+
+// Lists the run's stops by their cells, without those that it passes on one of the network's spans.
+fn followed_stops(board: Board, run: Run, network: Str) -> Map<Cell, Stop> {
+  var followed = Map<Cell, Stop>(), crossing: (Cell, Cell)? = none
+  for stop in run.stops() {
+    if crossing is some((near, far)) and stop.cell.is_between(near, far) { continue }
+    followed[stop.cell] = stop
+
+    piece = board.piece_at(stop.cell) else continue
+    if piece.network == network and stop.exit is some(side) and piece.spans_toward(side) {
+      crossing = board.partner(stop.cell).map(far => (stop.cell, far))
+    }
+  }
+
+  followed
+}
+
+// If the change takes one end of a connected crossing, the other end loses its span's side, just as
+// if a drag had come along the span and stopped there. This returns that stop.
+fn far_end(board: Board, cell: Cell, change: Change) -> Stop? {
+  span = try change.taken_span()
+  Stop { cell: try board.partner(cell), entry: span.side.opposite(), exit: none }
 }
 
 // `stale` means that the same removal would now be previewed differently.

@@ -1,0 +1,66 @@
+// Taking up lines that have bridges and tunnels.
+
+import track { Piece, Removal, Span }
+import ../demo/sample
+import ./helpers { board, cell, removed, run }
+
+test "a belt that turns above a tunnel is left alone" {
+  along = each(run((0, 1), (5, 1)), run((5, 1), (0, 1)))
+  expect removed("..↓... →▷↳↴▶→ ...↓..", "belt", along) == ("..↓... ..↳↴.. ...↓..", 12)
+}
+
+test "taking up half of a bridge leaves a dead end at the other" {
+  along = run((0, 0), (3, 0))
+  expect removed("╶─╞~~╡─╴", "road", along) == ("...~~╶─╴", 90)
+
+  far = Removal(board("╶─╞~~╡─╴"), along, "road").changes[cell((5, 0))]
+  expect far.leaves?.name == "dead end" and far.refund == 32
+}
+
+test "a bridge goes with the road that leads to it, or with a click on one end" {
+  expect removed("╶─╞~~╡─╴", "road", run((0, 0), (2, 0))) == ("...~~╶─╴", 90)
+  expect removed("╶─╞~~╡─╴", "road", run((5, 0), (5, 0))) == ("╶─╴~~.─╴", 72)
+}
+
+test "a drag between a bridge's ends takes up the road below, and one across a ramp nothing" {
+  expect removed("╞╶─╴╡", "road", run((1, 0), (3, 0))) == ("╞...╡", 26)
+  expect removed(".... ╞~~╡ ....", "road", run((0, 0), (0, 2))) == (".... ╞~~╡ ....", 0)
+}
+
+test "a drag that turns off a bridge ignores only the cells between its ends" {
+  expect removed("╞.╷.╡ ..│.. ..╵..", "road", run((0, 0), (2, 2))) == ("..╷.. ..... .....", 98)
+}
+
+test "nothing is ignored after a lone end, or along another network's crossing" {
+  expect removed("╞──.", "road", run((0, 0), (3, 0))) == ("....", 60)
+  expect removed("▷──▶", "road", run((0, 0), (3, 0))) == ("▷..▶", 20)
+}
+
+// The sample catalog, with its belts' tunnels for roads too.
+fn with_road_tunnels() -> List<Piece> {
+  sample.catalog().map(piece => {
+    if piece.span?.kind != "tunnel" { return piece }
+    Piece { ..piece, network: "road" }
+  })
+}
+
+test "an ignored end goes with its other end, and makes the drag ignore nothing more" {
+  expect removed("╞▷╡─▶", "road", run((0, 0), (3, 0)), with_road_tunnels()) == (".▷..▶", 90)
+  expect removed("╞▷╡─▶", "road", run((0, 0), (4, 0)), with_road_tunnels()) == (".....", 100)
+}
+
+test "a fixed end stays when its other end goes" {
+  catalog = sample.catalog()
+    .map(piece => Piece { ..piece, is_fixed: piece.name == "ramp" and piece.turns == 2 })
+  expect removed("╞──╡", "road", run((0, 0), (3, 0)), catalog) == (".──╡", 40)
+}
+
+test "an end that's emptied isn't judged again when its other end goes" {
+  tunnel = Span { kind: "tunnel", reach: 3, side: :west }
+  sink = Piece { name: "sink", network: "belt", price: 1, north: :inlet }
+  exit = Piece { ..sink, name: "merging exit", west: :inlet, east: :outlet, span: tunnel }
+  var town = board("..↓. ▷..→", sample.catalog() + [sink, exit])
+  town.place(cell((2, 1)), exit)
+  expect Removal(town, run((2, 1), (3, 1)), "belt").commit(edit town) == 7
+  expect sample.draw(town) == "..↓.\n...."
+}
