@@ -164,7 +164,7 @@ internal fn Board.is_inside_pair(self, cell: Cell, network: Str, span: Span) -> 
 }
 
 // Finds the nearest piece in reach that would end a span from this cell.
-fn Board.next_span_end(self, cell: Cell, network: Str, span: Span) -> Cell? {
+internal fn Board.next_span_end(self, cell: Cell, network: Str, span: Span) -> Cell? {
   claim if result is some(far) {
     ends_span(self, far, network, span)
       and 1 <= distance(cell, span.side, far) <= span.reach + 1

@@ -4,6 +4,7 @@ import ./board { Board }
 import ./fit { Blocker }
 import ./grid { Cell, Run, Stop }
 import ./leftover { Change, change_at }
+import ./pairing { separators }
 
 // The preview of taking up a line.
 pub data Removal {
@@ -30,6 +31,7 @@ pub fn Removal.new(board: Board, run: Run, network: Str) -> Removal {
   if not removal.can_remove() { return removal }
 
   removal.changes = changes_along(board, run, network)
+  for cell in separators(board, removal.changes) { removal.blockers[cell] = :crossing }
   for _, change in removal.changes { removal.refund += change.refund }
   removal
 }

@@ -1,6 +1,6 @@
 // Taking up lines that have bridges and tunnels.
 
-import track { Piece, Removal, Span }
+import track { Piece, Removal, Run, Span }
 import ../demo/sample
 import ./helpers { board, cell, removed, run }
 
@@ -63,4 +63,37 @@ test "an end that's emptied isn't judged again when its other end goes" {
   town.place(cell((2, 1)), exit)
   expect Removal(town, run((2, 1), (3, 1)), "belt").commit(edit town) == 7
   expect sample.draw(town) == "..↓.\n...."
+}
+
+// Lists the cells that block a removal of belt, all of which have to be blocked as `crossing`.
+fn blocked(picture: Str, along: Run) -> List<(Int, Int)> {
+  blockers = Removal(board(picture), along, "belt").blockers
+  expect blockers.values().all(blocker => blocker == :crossing)
+  blockers.keys().map(at => (at.x, at.y)).sorted()
+}
+
+test "a pair can't be taken from between two lone ends, unless they go too" {
+  expect blocked("▷▷▶▶", run((1, 0), (2, 0))) == [(1, 0), (2, 0)]
+  var town = board("▷▷▶▶")
+  expect Removal(town, run((1, 0), (2, 0)), "belt").commit(edit town) fails :blocked
+  expect sample.draw(town) == "▷▷▶▶"
+
+  expect removed("▷▷▶▶", "belt", run((0, 0), (3, 0))) == ("....", 20)
+}
+
+test "an end between them is blocked even if it's off the run, or faces the other way" {
+  expect blocked("▷▷▶▶", run((1, 0), (1, 0))) == [(1, 0), (2, 0)]
+  expect blocked("▷◁◀▶", run((1, 0), (2, 0))) == [(1, 0), (2, 0)]
+}
+
+test "only the ends between them are blocked, and the changes are still shown" {
+  along = run((1, 0), (3, 0))
+  expect blocked("▷→▷▶▶", along) == [(2, 0), (3, 0)]
+  expect Removal(board("▷→▷▶▶"), along, "belt").refund == 11
+}
+
+test "lone ends that wouldn't pair don't block" {
+  expect removed("▷▷▶..▶", "belt", run((1, 0), (2, 0))) == ("▷....▶", 10)
+  expect removed("▷▷▶◁", "belt", run((1, 0), (2, 0))) == ("▷..◁", 10)
+  expect removed("▷▷▶◀", "belt", run((1, 0), (2, 0))) == ("▷..◀", 10)
 }
