@@ -1,7 +1,7 @@
 // Random catalogs, boards and runs.
 
 import random
-import track { Bend, Board, Cell, Opening, Piece, Run, Span }
+import track { Bend, Board, Cell, Opening, Piece, Preview, Run, Side, Span }
 import ../demo/sample
 
 pub const size = 7
@@ -125,4 +125,68 @@ pub fn board_of_crossings(edit rng: random.Rng, run: Run) -> Board {
   }
 
   board
+}
+
+// Ends of one kind of crossing. Some are junctions too, or fixed, and each has plainer versions.
+fn odd_ends(edit rng: random.Rng, network: Str) -> List<Piece> {
+  span = Span { kind: "viaduct", reach: 2 + rng.below(4), side: :east }
+  var ends = List<Piece>()
+  for _ in 0..3 {
+    east = pick(edit rng, [Opening.two_way, :two_way, :inlet, :outlet])
+    end = Piece { ..odd_piece(edit rng), network, east, span }
+    for version in [end, Piece { ..end, north: :closed }, Piece { ..end, west: :closed }] {
+      ends.append(Piece { ..version, price: rng.below(30) }.rotations())
+    }
+  }
+
+  ends
+}
+
+// Fills most of a row or a column with ends that face either way along it.
+fn add_ends(edit rng: random.Rng, edit board: Board, ends: [Piece], through: Cell, side: Side) {
+  in_line = ends.filter(end => end.spans_toward(side) or end.spans_toward(side.opposite()))
+  for step in -size..size {
+    cell = through.toward(side, step)
+    if board.has(cell) and rng.below(5) > 0 { board.place(cell, pick(edit rng, in_line)) }
+  }
+}
+
+// A board of one row or one column, which is mostly a road's ends.
+pub fn lane_of_ends(edit rng: random.Rng) -> Board {
+  ends = odd_ends(edit rng, "road")
+  (width, height, side) = pick(edit rng, [(size, 1, Side.east), (1, size, Side.south)])
+  var board = Board(width, height, random_catalog(edit rng) + ends)
+  add_ends(edit rng, edit board, ends, Cell { x: 0, y: 0 }, side)
+  board
+}
+
+// A board of lines that cross each other, and two rows or columns of ends.
+pub fn busy_board(edit rng: random.Rng) -> Board {
+  ends = odd_ends(edit rng, pick(edit rng, networks))
+  catalog = if rng.below(2) == 0 { random_catalog(edit rng) } else { crowded_catalog(edit rng) }
+  var board = Board(size, size, catalog + ends)
+  for _ in 0..2 {
+    add_ends(edit rng, edit board, ends, random_cell(edit rng), pick(edit rng, Side.all))
+  }
+
+  for _ in 0..30 {
+    cell = random_cell(edit rng)
+    if rng.below(2) == 0 { disturb(edit rng, edit board, cell) }
+    preview = Preview(board, random_run(edit rng), pick(edit rng, networks), rng.below(4) == 0)
+    for at, ghost in preview.ghosts { board.place(at, ghost.piece) }
+  }
+
+  board
+}
+
+// Half of these runs are straight, and some of those are clicks.
+pub fn random_removal(edit rng: random.Rng) -> Run {
+  var run = random_run(edit rng)
+  match rng.below(4) {
+    0 => run.end.x = run.start.x
+    1 => run.end.y = run.start.y
+    else => {}
+  }
+
+  run
 }
