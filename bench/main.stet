@@ -1,6 +1,6 @@
-// Times the longest drag on a large, crowded board.
+// Times laying and removing the longest drag on a large, crowded board.
 
-import track { Board, Cell, Piece, Preview, Run, Span }
+import track { Board, Cell, Piece, Preview, Removal, Run, Span }
 import ../demo/sample
 
 const side = 4096
@@ -33,6 +33,14 @@ fn main() {
     _ = preview.commit(edit board)
     Console.print(
       "reach {reach}: {preview.ghosts.size} ghosts, previewed in {previewed - started}, committed in {Clock.monotonic() - previewed}"
+    )
+
+    pressed = Clock.monotonic()
+    removal = Removal(board, run, "road")
+    shown = Clock.monotonic()
+    _ = removal.commit(edit board)
+    Console.print(
+      "  removal: {removal.changes.size} changes, previewed in {shown - pressed}, committed in {Clock.monotonic() - shown}"
     )
   }
 }

@@ -2,7 +2,7 @@
 // fail by going over the limit on a test's steps.
 
 import random
-import track { Board, Cell, Piece, Preview, Run, Side, Span }
+import track { Board, Cell, Piece, Preview, Removal, Run, Side, Span }
 import ../demo/sample
 import ./generators { disturb, networks, pick }
 import ./helpers { cell, run }
@@ -71,4 +71,38 @@ test "a long drag takes time in proportion to its length, whatever is in its way
   along = Run { start, end: start.toward(heading, long - 1) }
   preview = Preview(town, along, pick(edit rng, networks))
   expect preview.ghosts.size + preview.blockers.size <= long
+}
+
+test "a short removal is quick on a vast board, even if its bridge spans all of it" {
+  side = 1 << 40
+  var town = Board(side, side, catalog_with_reach(side))
+  add_bridge(edit town)
+  expect Removal(town, run((0, 0), (2, 0)), "road").commit(edit town) == 80
+  expect town.occupied_cells().is_empty()
+}
+
+// A row of bridges that have nothing under them, between two lone ramps that could reach each
+// other.
+fn row_of_bridges(bridges: Size) -> Board {
+  var town = Board(2 * bridges + 2, 1, catalog_with_reach(1 << 40))
+  add_bridge(edit town)
+  ramps = town.catalog.filter(piece => piece.name == "ramp")
+  for x in 1..=2 * bridges {
+    town.place(cell((x, 0)), ramps[if x % 2 == 1 { 0 } else { 2 }])
+  }
+
+  town
+}
+
+test "a long removal takes time in proportion to its length, however many ends it takes" {
+  town = row_of_bridges(long)
+  expect Removal(town, run((1, 0), (2 * long, 0)), "road").blockers.size == 2 * long
+  expect Removal(town, run((2 * long, 0), (0, 0)), "road").refund == 40 * (2 * long + 1)
+}
+
+test "a click's time doesn't grow with the ends that are in line with it" {
+  town = row_of_bridges(long)
+  for x in 1..=2 * long {
+    expect Removal(town, run((x, 0), (x, 0)), "road").changes.size == 2
+  }
 }
