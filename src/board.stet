@@ -96,7 +96,17 @@ pub fn Board.obstruct(edit self, cell: Cell, obstacle: Obstacle = :spannable) fa
   @set(cell, :obstacle(obstacle))
 }
 
-pub fn Board.clear(edit self, cell: Cell) { @set(cell, none) }
+pub fn Board.clear(edit self, cell: Cell) {
+  claim @width == old @width and @height == old @height and @catalog == old @catalog
+  claim @piece_at(cell) is none and @obstacle_at(cell) is none
+  claim every other: Cell {
+    other == cell
+      or (@piece_at(other) == (old self).piece_at(other)
+        and @obstacle_at(other) == (old self).obstacle_at(other))
+  }
+
+  @set(cell, none)
+}
 
 fn Board.set(edit self, cell: Cell, tile: Tile?) {
   proved require tile is none or @has(cell)

@@ -1,7 +1,7 @@
 // Chooses what a removal leaves in one cell.
 
 import ./board { Board }
-import ./grid { Side, Stop }
+import ./grid { Cell, Side, Stop }
 import ./piece { Piece, Price, Span }
 
 // What a removal would do to a cell. If it leaves no piece, the cell is emptied.
@@ -12,9 +12,43 @@ internal fn Change.taken_span(self) -> Span? {
   if @leaves?.span is none { @removes.span } else { none }
 }
 
+// Whether a removal of this network may make the change there, and its refund is as it should be.
+internal spec fn is_sound(board: Board, network: Str, cell: Cell, change: Change) -> Bool {
+  board.piece_at(cell) == change.removes
+    and change.removes.network == network
+    and not change.removes.is_fixed
+    and change.refund == change.removes.price - (change.leaves?.price else 0)
+    and if change.leaves is some(piece) {
+      board.catalog.has(piece) and is_cut_down(piece, change.removes)
+    }
+}
+
+// Whether the piece has no opening or span but those of the old one.
+spec fn is_cut_down(piece: Piece, before: Piece) -> Bool {
+  piece.network == before.network
+    and not piece.is_fixed
+    and (piece.span is none or piece.span == before.span)
+    and every side: Side {
+      if piece.opening(side) != :closed {
+        piece.opening(side) == before.opening(side)
+          and piece.spans_toward(side) == before.spans_toward(side)
+      }
+    }
+}
+
+// Whether one board has the pieces of the other, with the changes made.
+internal spec fn is_changed(before: Board, changes: Map<Cell, Change>, after: Board) -> Bool {
+  every cell: Cell {
+    after.piece_at(cell)
+      == if changes.get(cell) is some(change) { change.leaves } else { before.piece_at(cell) }
+  }
+}
+
 // Works out what's left once the stop's sides are taken up. Returns none if the cell stays as it
 // is.
 internal fn change_at(board: Board, network: Str, stop: Stop) -> Change? {
+  claim if result is some(change) { is_sound(board, network, stop.cell, change) }
+
   before = try board.piece_at(stop.cell)
   if before.network != network or before.is_fixed { return none }
 

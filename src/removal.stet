@@ -3,7 +3,7 @@
 import ./board { Board }
 import ./fit { Blocker }
 import ./grid { Cell, Run, Stop }
-import ./leftover { Change, change_at }
+import ./leftover { Change, change_at, is_changed, is_sound }
 import ./pairing { separators }
 
 // The preview of taking up a line.
@@ -23,12 +23,28 @@ pub fn Removal.can_remove(self) -> Bool { @blockers.is_empty() }
 
 // Works out what taking up the line that the run follows would do, whichever way that line flows.
 pub fn Removal.new(board: Board, run: Run, network: Str) -> Removal {
+  claim result.run == run and result.network == network
+  claim result.refund == result.changes.values().sum(change => change.refund)
+  claim every cell, change in result.changes { is_sound(board, network, cell, change) }
+
+  // An end that's off the board is blocked. Then nothing else is, and there are no changes.
+  claim if not (board.has(run.start) and board.has(run.end)) {
+    result.changes.is_empty() and every cell: Cell {
+      result.blockers.get(cell)
+        == if (cell == run.start or cell == run.end) and not board.has(cell) {
+          some(Blocker.off_board)
+        } else {
+          none
+        }
+    }
+  }
+
   var removal = Removal { run, network }
   for cell in [run.start, run.end] {
     if not board.has(cell) { removal.blockers[cell] = :off_board }
   }
 
-  if not removal.can_remove() { return removal }
+  if not (board.has(run.start) and board.has(run.end)) { return removal }
 
   removal.changes = changes_along(board, run, network)
   for cell in separators(board, removal.changes) { removal.blockers[cell] = :crossing }
@@ -37,6 +53,8 @@ pub fn Removal.new(board: Board, run: Run, network: Str) -> Removal {
 }
 
 fn changes_along(board: Board, run: Run, network: Str) -> Map<Cell, Change> {
+  claim every cell, change in result { is_sound(board, network, cell, change) }
+
   followed = followed_stops(board, run, network)
   var changes = Map<Cell, Change>(), far_ends = List<Stop>()
   for cell, stop in followed {
@@ -58,6 +76,8 @@ fn changes_along(board: Board, run: Run, network: Str) -> Map<Cell, Change> {
 
 // Lists the run's stops by their cells, without those that it passes on one of the network's spans.
 fn followed_stops(board: Board, run: Run, network: Str) -> Map<Cell, Stop> {
+  claim every cell, stop in result { stop.cell == cell }
+
   var followed = Map<Cell, Stop>(), crossing: (Cell, Cell)? = none
   for stop in run.stops() {
     if crossing is some((near, far)) and stop.cell.is_between(near, far) { continue }
@@ -93,12 +113,37 @@ RemovalError is Shown {
 
 // Makes the changes, and returns the refund. If it fails, nothing has changed.
 pub fn Removal.commit(self, edit board: Board) -> Int fails RemovalError {
+  // The board gets exactly the changes, and the refund is the one that was shown.
+  claim if succeeds { result == @refund and is_changed(old board, @changes, board) }
+  claim every cell: Cell { board.obstacle_at(cell) == (old board).obstacle_at(cell) }
+  claim board.catalog == (old board).catalog
+
+  // Only the network's pieces change, and each new one is from the catalog.
+  claim if succeeds {
+    every cell, change in @changes { is_sound(old board, @network, cell, change) }
+  }
+
+  // An up-to-date preview with no blockers is always carried out, and a refusal changes nothing.
+  claim succeeds == (@can_remove() and Removal(old board, @run, @network) == self)
+  claim if fails { identical(board, old board) }
+
   // As in laying, no preview is trusted: it may be old, edited or another board's.
   current = Removal(board, @run, @network)
   if current != self { fail :stale }
   if not current.can_remove() { fail :blocked }
 
   for cell, change in current.changes {
+    invariant board.catalog == (old board).catalog
+    invariant every other: Cell {
+      board.obstacle_at(other) == (old board).obstacle_at(other)
+        and board.piece_at(other)
+          == if current.changes.get(other) is some(made) and not _rest.has(other) {
+            made.leaves
+          } else {
+            (old board).piece_at(other)
+          }
+    }
+
     if change.leaves is some(piece) {
       board.place(cell, piece) catch _ { panic("what's left is a catalog piece, on the board") }
     } else {
