@@ -72,6 +72,13 @@ pub fn Board.obstacle_at(self, cell: Cell) -> Obstacle? {
 // Lists the cells that hold a piece or an obstacle, in no particular order.
 pub fn Board.occupied_cells(self) -> List<Cell> { @tiles.keys() }
 
+// The prices of all the pieces on the board.
+internal spec fn Board.worth(self) -> Int { @tiles.values().sum(tile => price_of(@catalog, tile)) }
+
+spec fn price_of(catalog: [Piece], tile: Tile) -> Int {
+  if tile is :piece(index) and catalog.get(index) is some(piece) { piece.price } else { 0 }
+}
+
 // Puts a piece down for free, in place of whatever was there, as when a level is loaded. Unlike a
 // run, this can break connections.
 pub fn Board.place(edit self, cell: Cell, piece: Piece) fails PlaceError {
@@ -79,6 +86,10 @@ pub fn Board.place(edit self, cell: Cell, piece: Piece) fails PlaceError {
   claim if fails { identical(self, old self) }
   claim @width == old @width and @height == old @height and @catalog == old @catalog
   claim if succeeds { @piece_at(cell) == piece and @obstacle_at(cell) is none }
+  claim if succeeds {
+    @worth() == (old self).worth() + piece.price - ((old self).piece_at(cell)?.price else 0)
+  }
+
   claim every other: Cell {
     other == cell
       or (@piece_at(other) == (old self).piece_at(other)
@@ -99,6 +110,7 @@ pub fn Board.obstruct(edit self, cell: Cell, obstacle: Obstacle = :spannable) fa
 pub fn Board.clear(edit self, cell: Cell) {
   claim @width == old @width and @height == old @height and @catalog == old @catalog
   claim @piece_at(cell) is none and @obstacle_at(cell) is none
+  claim @worth() == (old self).worth() - ((old self).piece_at(cell)?.price else 0)
   claim every other: Cell {
     other == cell
       or (@piece_at(other) == (old self).piece_at(other)

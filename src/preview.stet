@@ -184,6 +184,9 @@ pub fn Preview.commit(self, edit board: Board) -> Int fails CommitError {
 
   claim board.catalog == (old board).catalog
 
+  // The board gains no more than was paid, so laying makes no money.
+  claim if succeeds { board.worth() - (old board).worth() <= result }
+
   // An up-to-date preview with no blockers is always built, and a refusal changes nothing.
   claim succeeds == (@can_build() and Preview(old board, @run, @network, @is_one_way) == self)
   claim if fails { identical(board, old board) }
@@ -196,6 +199,9 @@ pub fn Preview.commit(self, edit board: Board) -> Int fails CommitError {
 
   for cell, ghost in current.ghosts {
     invariant board.catalog == (old board).catalog
+    invariant board.worth() + _rest.entry_list().sum(each => each.value.price)
+      <= (old board).worth() + current.price
+
     invariant every other: Cell {
       board.obstacle_at(other) == (old board).obstacle_at(other)
         and board.piece_at(other)

@@ -123,6 +123,9 @@ pub fn Removal.commit(self, edit board: Board) -> Int fails RemovalError {
     every cell, change in @changes { is_sound(old board, @network, cell, change) }
   }
 
+  // The refund is exactly what the board has lost, so removing makes no money.
+  claim if succeeds { result == (old board).worth() - board.worth() }
+
   // An up-to-date preview with no blockers is always carried out, and a refusal changes nothing.
   claim succeeds == (@can_remove() and Removal(old board, @run, @network) == self)
   claim if fails { identical(board, old board) }
@@ -134,6 +137,9 @@ pub fn Removal.commit(self, edit board: Board) -> Int fails RemovalError {
 
   for cell, change in current.changes {
     invariant board.catalog == (old board).catalog
+    invariant board.worth() - _rest.entry_list().sum(each => each.value.refund)
+      == (old board).worth() - current.refund
+
     invariant every other: Cell {
       board.obstacle_at(other) == (old board).obstacle_at(other)
         and board.piece_at(other)
