@@ -93,6 +93,17 @@ pub spec fn keeps_connections(before: Board, after: Board) -> Bool {
   }
 }
 
+// Whether every connection on the second board was also on the first.
+pub spec fn adds_no_connection(before: Board, after: Board) -> Bool {
+  every from: Cell {
+    every side: Side {
+      every to: Cell {
+        if is_connected(after, from, side, to) { is_connected(before, from, side, to) }
+      }
+    }
+  }
+}
+
 pub proof fn harmless_changes_keep_connections(before: Board, after: Board) {
   require every cell: Cell { is_kept_or_harmless(before, after, cell) }
 

@@ -1,10 +1,11 @@
 // Shows what a removal would take up, and takes it up.
 
 import ./board { Board }
+import ./connections { adds_no_connection }
 import ./fit { Blocker }
 import ./grid { Cell, Run, Stop }
 import ./leftover { Change, change_at, is_changed, is_sound }
-import ./pairing { separators }
+import ./pairing { is_separator, separators }
 
 // The preview of taking up a line.
 pub data Removal {
@@ -39,15 +40,38 @@ pub fn Removal.new(board: Board, run: Run, network: Str) -> Removal {
     }
   }
 
-  var removal = Removal { run, network }
-  for cell in [run.start, run.end] {
-    if not board.has(cell) { removal.blockers[cell] = :off_board }
+  // Otherwise the blockers are just the ends that are taken from between a new pair.
+  claim every after: Board {
+    if board.has(run.start) and board.has(run.end) and is_changed(board, result.changes, after) {
+      every cell: Cell {
+        result.blockers.get(cell)
+          == if is_separator(board, after, cell) { some(Blocker.crossing) } else { none }
+      }
+    }
   }
 
+  claim every after: Board {
+    if result.can_remove() and is_changed(board, result.changes, after) {
+      adds_no_connection(board, after)
+    }
+  }
+
+  var removal = Removal { run, network }
+  if not board.has(run.start) { removal.blockers[run.start] = :off_board }
+  if not board.has(run.end) { removal.blockers[run.end] = :off_board }
   if not (board.has(run.start) and board.has(run.end)) { return removal }
 
   removal.changes = changes_along(board, run, network)
-  for cell in separators(board, removal.changes) { removal.blockers[cell] = :crossing }
+  blocked = separators(board, network, removal.changes)
+  for at, cell in blocked {
+    invariant every other: Cell {
+      removal.blockers.get(other)
+        == if blocked[..at].has(other) { some(Blocker.crossing) } else { none }
+    }
+
+    removal.blockers[cell] = :crossing
+  }
+
   for _, change in removal.changes { removal.refund += change.refund }
   removal
 }
@@ -113,6 +137,9 @@ RemovalError is Shown {
 
 // Makes the changes, and returns the refund. If it fails, nothing has changed.
 pub fn Removal.commit(self, edit board: Board) -> Int fails RemovalError {
+  // No two pieces are connected that weren't before.
+  claim adds_no_connection(old board, board)
+
   // The board gets exactly the changes, and the refund is the one that was shown.
   claim if succeeds { result == @refund and is_changed(old board, @changes, board) }
   claim every cell: Cell { board.obstacle_at(cell) == (old board).obstacle_at(cell) }
