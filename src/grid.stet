@@ -44,6 +44,8 @@ internal fn Stop.has_side(self, side: Side) -> Bool { @entry == side or @exit ==
 
 internal fn Stop.is_end(self) -> Bool { @entry is none or @exit is none }
 
+internal fn Stop.is_click(self) -> Bool { @entry is none and @exit is none }
+
 // Whether the cell is on one of the run's two legs.
 internal spec fn Run.covers(self, cell: Cell) -> Bool {
   min(@start.x, @end.x) <= cell.x <= max(@start.x, @end.x)
@@ -52,6 +54,11 @@ internal spec fn Run.covers(self, cell: Cell) -> Bool {
       :horizontal_first => cell.y == @start.y or cell.x == @end.x
       :vertical_first => cell.x == @start.x or cell.y == @end.y
     }
+}
+
+// Whether the run enters or leaves a cell that it covers by this side.
+internal spec fn Run.passes(self, cell: Cell, side: Side) -> Bool {
+  @entry_to(cell) == side or @heading_from(cell) == side
 }
 
 // How many steps the run takes to reach a cell that it covers.

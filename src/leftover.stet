@@ -1,6 +1,8 @@
 // Chooses what a removal leaves in one cell.
 
 import ./board { Board }
+import ./connections { is_connected }
+import ./crossers { runs_through }
 import ./grid { Cell, Side, Stop }
 import ./piece { Piece, Price, Span }
 
@@ -49,12 +51,33 @@ internal spec fn is_changed(before: Board, changes: Map<Cell, Change>, after: Bo
 internal fn change_at(board: Board, network: Str, stop: Stop) -> Change? {
   claim if result is some(change) { is_sound(board, network, stop.cell, change) }
 
+  // A new piece keeps the other connections, and only a click empties a cell that a line runs
+  // through by those.
+  claim if result?.leaves is some(piece) {
+    every side: Side {
+      every to: Cell {
+        if is_connected(board, stop.cell, side, to) and not stop.has_side(side) {
+          piece.opening(side) != :closed
+        }
+      }
+    }
+  }
+
+  claim if result is some(change) and change.leaves is none and not stop.is_click() {
+    every entry: Side {
+      every exit: Side {
+        if runs_through(board, stop.cell, entry, exit) {
+          stop.has_side(entry) or stop.has_side(exit)
+        }
+      }
+    }
+  }
+
   before = try board.piece_at(stop.cell)
   if before.network != network or before.is_fixed { return none }
 
   emptied = Change { removes: before, leaves: none, refund: before.price }
-  is_click = stop.entry is none and stop.exit is none
-  if is_click { return emptied }
+  if stop.is_click() { return emptied }
   if not Side.all.any(side => stop.has_side(side) and before.opening(side) != :closed) {
     return none
   }

@@ -1,9 +1,14 @@
 // Shows what a removal would take up, and takes it up.
 
+part proofs/removal
+
 import ./board { Board }
-import ./connections { adds_no_connection }
+import ./connections { adds_no_connection, connection_is_mutual, is_connected }
+import ./crossers {
+  crossers_survive, is_pair, keeps_crossers, keeps_others, may_lose, stays_on_line,
+}
 import ./fit { Blocker }
-import ./grid { Cell, Run, Stop }
+import ./grid { Cell, Run, Side, Stop, passes_toward }
 import ./leftover { Change, change_at, is_changed, is_sound }
 import ./pairing { is_separator, separators }
 
@@ -27,6 +32,8 @@ pub fn Removal.new(board: Board, run: Run, network: Str) -> Removal {
   claim result.run == run and result.network == network
   claim result.refund == result.changes.values().sum(change => change.refund)
   claim every cell, change in result.changes { is_sound(board, network, cell, change) }
+  claim stays_on_line(board, run, result.changes)
+  claim every cell, change in result.changes { keeps_others(board, run, cell, change) }
 
   // An end that's off the board is blocked. Then nothing else is, and there are no changes.
   claim if not (board.has(run.start) and board.has(run.end)) {
@@ -78,10 +85,23 @@ pub fn Removal.new(board: Board, run: Run, network: Str) -> Removal {
 
 fn changes_along(board: Board, run: Run, network: Str) -> Map<Cell, Change> {
   claim every cell, change in result { is_sound(board, network, cell, change) }
+  claim every cell, change in result { keeps_others(board, run, cell, change) }
+  claim stays_on_line(board, run, result)
 
   followed = followed_stops(board, run, network)
   var changes = Map<Cell, Change>(), far_ends = List<Stop>()
   for cell, stop in followed {
+    invariant every at, made in changes {
+      followed.has(at)
+        and not _rest.has(at)
+        and is_sound(board, network, at, made)
+        and keeps_others(board, run, at, made)
+    }
+
+    invariant every far in far_ends {
+      not followed.has(far.cell) and is_far_stop(board, run, followed, changes, far)
+    }
+
     change = change_at(board, network, stop) else continue
     changes[cell] = change
 
@@ -92,7 +112,19 @@ fn changes_along(board: Board, run: Run, network: Str) -> Map<Cell, Change> {
   }
 
   for stop in far_ends {
-    if change_at(board, network, stop) is some(change) { changes[stop.cell] = change }
+    invariant every at, made in changes {
+      is_sound(board, network, at, made) and keeps_others(board, run, at, made)
+    }
+
+    invariant every far in far_ends { is_far_stop(board, run, followed, changes, far) }
+    invariant every at, _ in changes {
+      followed.has(at) or any far in far_ends { far.cell == at }
+    }
+
+    if change_at(board, network, stop) is some(change) {
+      proof far_end_keeps_others(board, run, stop)
+      changes[stop.cell] = change
+    }
   }
 
   changes
@@ -100,7 +132,7 @@ fn changes_along(board: Board, run: Run, network: Str) -> Map<Cell, Change> {
 
 // Lists the run's stops by their cells, without those that it passes on one of the network's spans.
 fn followed_stops(board: Board, run: Run, network: Str) -> Map<Cell, Stop> {
-  claim every cell, stop in result { stop.cell == cell }
+  claim every cell, stop in result { stop.cell == cell and run.has_stop(stop) }
 
   var followed = Map<Cell, Stop>(), crossing: (Cell, Cell)? = none
   for stop in run.stops() {
@@ -119,6 +151,13 @@ fn followed_stops(board: Board, run: Run, network: Str) -> Map<Cell, Stop> {
 // If the change takes one end of a connected crossing, the other end loses its span's side, just as
 // if a drag had come along the span and stopped there. This returns that stop.
 fn far_end(board: Board, cell: Cell, change: Change) -> Stop? {
+  claim if result is some(far) and board.piece_at(cell) == change.removes {
+    change.leaves?.span is none
+      and is_pair(board, far.cell, cell)
+      and far.exit is none
+      and far.entry == board.piece_at(far.cell)?.span?.side
+  }
+
   span = try change.taken_span()
   Stop { cell: try board.partner(cell), entry: span.side.opposite(), exit: none }
 }
@@ -137,6 +176,9 @@ RemovalError is Shown {
 
 // Makes the changes, and returns the refund. If it fails, nothing has changed.
 pub fn Removal.commit(self, edit board: Board) -> Int fails RemovalError {
+  // A line that only crosses the drag still runs through that cell.
+  claim if succeeds and @run.start != @run.end { keeps_crossers(old board, @run, board) }
+
   // No two pieces are connected that weren't before.
   claim adds_no_connection(old board, board)
 
@@ -182,6 +224,10 @@ pub fn Removal.commit(self, edit board: Board) -> Int fails RemovalError {
     } else {
       board.clear(cell)
     }
+  }
+
+  prove if @run.start != @run.end { keeps_crossers(old board, @run, board) } by {
+    crossers_survive(old board, @run, @network, current.changes, board)
   }
 
   current.refund
