@@ -38,6 +38,27 @@ spec fn is_cut_down(piece: Piece, before: Piece) -> Bool {
     }
 }
 
+// Whether a piece of the network that isn't fixed is left with no opening on the stop's sides,
+// unless it stays for a line that runs through its other sides. A click has to empty the cell.
+internal spec fn is_taken_up(board: Board, network: Str, stop: Stop, change: Change?) -> Bool {
+  before = board.piece_at(stop.cell) else return true
+  if before.network != network or before.is_fixed { return true }
+
+  left = if change is some(made) { made.leaves } else { some(before) }
+  piece = left else return true
+  not stop.is_click()
+    and ((every side: Side {
+      if stop.has_side(side) { piece.opening(side) == :closed }
+    })
+      or (change is none and any entry: Side {
+        any exit: Side {
+          runs_through(board, stop.cell, entry, exit)
+            and not stop.has_side(entry)
+            and not stop.has_side(exit)
+        }
+      }))
+}
+
 // Whether one board has the pieces of the other, with the changes made.
 internal spec fn is_changed(before: Board, changes: Map<Cell, Change>, after: Board) -> Bool {
   every cell: Cell {
@@ -72,6 +93,8 @@ internal fn change_at(board: Board, network: Str, stop: Stop) -> Change? {
       }
     }
   }
+
+  claim is_taken_up(board, network, stop, result)
 
   before = try board.piece_at(stop.cell)
   if before.network != network or before.is_fixed { return none }

@@ -8,8 +8,8 @@ import ./crossers {
   crossers_survive, is_pair, keeps_crossers, keeps_others, may_lose, stays_on_line,
 }
 import ./fit { Blocker }
-import ./grid { Cell, Run, Side, Stop, passes_toward }
-import ./leftover { Change, change_at, is_changed, is_sound }
+import ./grid { Cell, Run, Side, Stop, cell_has_stop, passes_toward }
+import ./leftover { Change, change_at, is_changed, is_sound, is_taken_up }
 import ./pairing { is_separator, separators }
 
 // The preview of taking up a line.
@@ -34,6 +34,14 @@ pub fn Removal.new(board: Board, run: Run, network: Str) -> Removal {
   claim every cell, change in result.changes { is_sound(board, network, cell, change) }
   claim stays_on_line(board, run, result.changes)
   claim every cell, change in result.changes { keeps_others(board, run, cell, change) }
+
+  // The line is taken up, wherever the run isn't passing along one of the network's crossings.
+  claim every stop: Stop {
+    if board.has(run.start) and board.has(run.end) and run.has_stop(stop) {
+      is_spanned(board, run, network, stop.cell)
+        or is_taken_up(board, network, stop, result.changes.get(stop.cell))
+    }
+  }
 
   // An end that's off the board is blocked. Then nothing else is, and there are no changes.
   claim if not (board.has(run.start) and board.has(run.end)) {
@@ -83,14 +91,37 @@ pub fn Removal.new(board: Board, run: Run, network: Str) -> Removal {
   removal
 }
 
+// Whether the cell is between the ends of one of the network's crossings, and one end is on the
+// run.
+spec fn is_spanned(board: Board, run: Run, network: Str, cell: Cell) -> Bool {
+  any near: Cell {
+    any far: Cell {
+      run.covers(near)
+        and board.piece_at(near)?.network == network
+        and is_pair(board, near, far)
+        and cell.is_between(near, far)
+    }
+  }
+}
+
 fn changes_along(board: Board, run: Run, network: Str) -> Map<Cell, Change> {
   claim every cell, change in result { is_sound(board, network, cell, change) }
   claim every cell, change in result { keeps_others(board, run, cell, change) }
   claim stays_on_line(board, run, result)
+  claim every stop: Stop {
+    if run.has_stop(stop) {
+      is_spanned(board, run, network, stop.cell)
+        or is_taken_up(board, network, stop, result.get(stop.cell))
+    }
+  }
 
   followed = followed_stops(board, run, network)
   var changes = Map<Cell, Change>(), far_ends = List<Stop>()
   for cell, stop in followed {
+    invariant every at, done in followed {
+      _rest.has(at) or is_taken_up(board, network, done, changes.get(at))
+    }
+
     invariant every at, made in changes {
       followed.has(at)
         and not _rest.has(at)
@@ -112,6 +143,7 @@ fn changes_along(board: Board, run: Run, network: Str) -> Map<Cell, Change> {
   }
 
   for stop in far_ends {
+    invariant every at, done in followed { is_taken_up(board, network, done, changes.get(at)) }
     invariant every at, made in changes {
       is_sound(board, network, at, made) and keeps_others(board, run, at, made)
     }
@@ -133,9 +165,21 @@ fn changes_along(board: Board, run: Run, network: Str) -> Map<Cell, Change> {
 // Lists the run's stops by their cells, without those that it passes on one of the network's spans.
 fn followed_stops(board: Board, run: Run, network: Str) -> Map<Cell, Stop> {
   claim every cell, stop in result { stop.cell == cell and run.has_stop(stop) }
+  claim every cell: Cell {
+    if run.covers(cell) { result.has(cell) or is_spanned(board, run, network, cell) }
+  }
 
   var followed = Map<Cell, Stop>(), crossing: (Cell, Cell)? = none
-  for stop in run.stops() {
+  stops = run.stops()
+  for at, stop in stops {
+    invariant if crossing is some((near, far)) {
+      run.covers(near) and board.piece_at(near)?.network == network and is_pair(board, near, far)
+    }
+
+    invariant every done in 0..at {
+      followed.has(stops[done].cell) or is_spanned(board, run, network, stops[done].cell)
+    }
+
     if crossing is some((near, far)) and stop.cell.is_between(near, far) { continue }
     followed[stop.cell] = stop
 
@@ -143,6 +187,12 @@ fn followed_stops(board: Board, run: Run, network: Str) -> Map<Cell, Stop> {
     if piece.network == network and stop.exit is some(side) and piece.spans_toward(side) {
       crossing = board.partner(stop.cell).map(far => (stop.cell, far))
     }
+  }
+
+  prove every cell: Cell {
+    if run.covers(cell) { followed.has(cell) or is_spanned(board, run, network, cell) }
+  } by {
+    cell_has_stop(run, stops, cell)
   }
 
   followed
