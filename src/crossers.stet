@@ -2,8 +2,8 @@
 // is only used by claims.
 
 import ./board { Board }
-import ./connections { connection_is_mutual, ends_span, is_connected }
-import ./grid { Cell, Run, Side, distance, passes_toward }
+import ./connections { connection_is_mutual, is_connected }
+import ./grid { Cell, Run, Side }
 import ./leftover { Change, is_changed, is_sound }
 
 // Whether a line comes into the cell by one side and goes out by another.
@@ -156,7 +156,6 @@ proof fn side_survives(
     }
   } by {
     connection_is_mutual(before, cell, side, to)
-    passes_toward(run, cell, side, to)
     prove not run.covers(to)
     prove every near: Cell {
       if is_pair(before, to, near) and before.piece_at(to)?.span?.side == side.opposite() {

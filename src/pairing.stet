@@ -42,7 +42,6 @@ internal fn separators(board: Board, network: Str, changes: Map<Cell, Change>) -
 
   var found = List<Cell>()
   for cell, change in changes {
-    invariant are_separators(board, changes, found)
     invariant every first, made in changes {
       _rest.has(first) or has_rows(board, network, changes, first, made, found)
     }
@@ -87,10 +86,6 @@ fn row_starting_at(
         }
       }
     }
-  } by {
-    prove ends_span(board, start, network, span.reversed())
-    prove distance(first, span.side.opposite(), start) == distance(start, span.side, first)
-    prove board.has(first)
   }
 
   separators_from(board, network, changes, from else return [])
@@ -138,7 +133,7 @@ fn separators_from(
         and near.opening(span.side).meets(far.opening(back))
         and (cell.x - from.x).abs() + (cell.y - from.y).abs() <= span.reach + 1
       if not is_pair { return [] }
-      proof pair_has_separators(board, network, changes, from, cell, taken)
+      proof pair_has_separators(board, changes, from, cell, taken)
       return taken
     }
 

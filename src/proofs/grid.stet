@@ -71,10 +71,3 @@ internal proof fn straight_between(run: Run, stops: [Stop], from: Int, side: Sid
   claim (length > 0) == (stops[from].exit == side and stops[to].entry == side.opposite())
   claim if length > 0 { length == to - from }
 }
-
-// If two of a run's cells are in line, the run goes straight from one to the other.
-internal proof fn passes_toward(run: Run, from: Cell, side: Side, to: Cell) {
-  claim if run.covers(from) and run.covers(to) and distance(from, side, to) > 0 {
-    run.passes(from, side)
-  }
-}

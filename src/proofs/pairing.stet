@@ -68,7 +68,6 @@ spec fn has_rows(
 
 proof fn pair_has_separators(
   board: Board,
-  network: Str,
   changes: Map<Cell, Change>,
   from: Cell,
   to: Cell,
@@ -83,14 +82,6 @@ proof fn pair_has_separators(
   }
 
   claim are_separators(board, changes, taken)
-
-  prove every after: Board {
-    every cell: Cell {
-      if is_changed(board, changes, after) and taken.has(cell) { is_separator(board, after, cell) }
-    }
-  } by {
-    prove separated(board, after, from, to, cell)
-  }
 }
 
 proof fn rows_are_all(
@@ -126,7 +117,6 @@ proof fn rows_are_all(
       }
     }
   } by {
-    prove every cell: Cell { not separated(board, after, from, to, cell) }
     unseparated_pair_was_connected(board, network, changes, after, from, side, to)
   }
 }
@@ -153,7 +143,6 @@ proof fn row_is_found(
   decreases (probe.x - from.x).abs() + (probe.y - from.y).abs()
 
   span = after.piece_at(from)?.span else return
-  prove not ends_span(after, probe, network, span)
   change = changes.get(probe) else return
   prove change.taken_span() == span or change.taken_span() == span.reversed()
   prove has_row(board, network, changes, probe, span, found)
@@ -165,8 +154,6 @@ proof fn row_is_found(
   } by {
     row_is_found(board, network, changes, after, found, from, to, cell, nearer)
   }
-
-  prove was_first(board, after, network, span, from, to, probe) or found.has(cell)
 }
 
 proof fn unseparated_pair_was_connected(

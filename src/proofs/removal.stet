@@ -24,13 +24,4 @@ proof fn far_end_keeps_others(board: Board, run: Run, stop: Stop) {
   require any near: Cell { run.covers(near) and is_pair(board, stop.cell, near) }
 
   claim stop.entry is some(side) and may_lose(board, run, stop.cell, side)
-
-  side = stop.entry else return
-  prove every near: Cell {
-    if run.covers(near) and is_pair(board, stop.cell, near) {
-      may_lose(board, run, stop.cell, side)
-    }
-  } by {
-    passes_toward(run, stop.cell, side, near)
-  }
 }
