@@ -115,6 +115,7 @@ fn separators_from(
   span = near.span else return []
   var taken = List<Cell>(), cell = from
   loop {
+    decreases board.width + board.height - distance(from, span.side, cell)
     invariant board.has(cell) and (cell == from or distance(from, span.side, cell) > 0)
     invariant every other: Cell {
       taken.has(other)
