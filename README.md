@@ -1,6 +1,6 @@
 # track
 
-Turns a drag across a tile grid into a run of roads, pipes or belts. You supply a catalog of pieces. It picks the straights, corners, junctions and crossings, and gives you ghosts to draw, a price, and the cells that prevent building.
+Turns a drag across a tile grid into a run of roads, pipes or belts. You supply a catalog of pieces. It picks the straights, corners, junctions and crossings, and gives you ghosts to draw, a price, and the cells that prevent building. A drag can also take a line up again, for a refund.
 
     .......~~.......        ....╷..~~.......
     .D.....~~.......        .D──┼─╞~~╡──┐...
@@ -13,7 +13,7 @@ Turns a drag across a tile grid into a run of roads, pipes or belts. You supply 
 Add the package with `stet add PATH/TO/THIS/FOLDER games/track`.
 
 ```stet
-import games/track { Board, Cell, Drag, Piece, Point, Preview, Span }
+import games/track { Board, Cell, Drag, Piece, Point, Preview, Removal, Run, Span }
 
 fn main() {
   // List each piece once, by the sides that it connects. `rotations` adds its other facings.
@@ -45,27 +45,46 @@ fn main() {
   var money = 500
   if preview.can_build() and preview.price <= money { money -= preview.commit(edit board) }
   Console.print("{money} left")
+
+  // A drag with the bulldozer is previewed and committed in the same way.
+  removal = Removal(board, Run { start: Cell { x: 0, y: 0 }, end: Cell { x: 1, y: 0 } }, "road")
+  for cell, change in removal.changes {
+    Console.print("({cell.x}, {cell.y}) {change.leaves?.name else "emptied"}, {change.refund} back")
+  }
+
+  if removal.can_remove() { money += removal.commit(edit board) }
+  Console.print("{money} left")
 }
 ```
 
-That lays a straight, two ramps, a corner and another straight, and leaves 388. demo/main.stet plays the drags in the picture, and demo/sample.stet has a fuller catalog, with belts.
+That lays a straight, two ramps, a corner and another straight, and leaves 388. The removal takes up the first straight and the first ramp. The far ramp goes too, and its cell is emptied, since this catalog has no dead end. That makes 478.
+
+demo/main.stet plays the drags in the picture, and demo/sample.stet has a fuller catalog, with belts. With that catalog, removing the road from west to east here refunds 51, and keeps the one that crosses it:
+
+    ..╷..       ..╷..
+    ╶─┼─╴   →   ..│..
+    ..╵..       ..╵..
 
 | Name | What it's for |
 |-|-|
 | `Piece` | Each side is `:closed`, `:two_way`, `:inlet` or `:outlet`. Only pieces of one `network` connect. A `span` makes the piece one end of a bridge or tunnel. The span's side has to be open, and one-way pieces need an entrance and an exit. Mark a station or a machine `is_fixed`, so that runs join it but never lay or replace it. |
-| `Board` | `place`, `obstruct` and `clear` set cells directly, to load a level or to bulldoze. An obstacle is `:spannable` or `:solid`. `piece_at`, `obstacle_at` and `occupied_cells` read cells. `connection(cell, side)` says where a side leads, and `partner(cell)` finds a crossing's other end. |
+| `Board` | `place`, `obstruct` and `clear` set cells directly, as when a level is loaded, and may cut lines. An obstacle is `:spannable` or `:solid`. `piece_at`, `obstacle_at` and `occupied_cells` read cells. `connection(cell, side)` says where a side leads, and `partner(cell)` finds a crossing's other end. |
 | `Drag` | `move_to` follows the pointer, `flip` moves the corner to the other side, and `run` returns the run. The first clear movement decides the bend, and going back to the starting cell undecides it. Without a `tile_size`, points are cells. |
 | `Run` | A start, an end and a bend, which you can also write yourself. North is toward smaller y. |
 | `Preview` | Has `ghosts`, `price` and `blockers`. If a network has both one-way and two-way pieces, pass `is_one_way: true` to lay the one-way ones. |
 | `preview.commit` | Lays the whole run and returns its price, or changes nothing. It fails with `:blocked`, or with `:stale` if the run would now be previewed differently. |
+| `Removal` | Previews taking up the line that a run follows, whichever way it flows. Has `changes`, `refund` and `blockers`. Each `Change` has the piece that it `removes`, any that it `leaves`, and its `refund`. A change or a blocker can be off the run, at a crossing's far end. |
+| `removal.commit` | Makes all the changes and returns the refund, or changes nothing. It fails with a `RemovalError`, which is `:blocked` or `:stale` as in laying. |
 
-NOTES.md says how a piece is chosen when several would do.
+NOTES.md says how a piece is chosen when several would do, and what a removal leaves.
 
-A preview's time grows with the run's length and the size of the catalog, but not with the board's size or a crossing's reach. In bench/main.stet, a run of 8,191 cells over 1,024 rivers, on a board with a million pieces, takes about 10 ms.
+A preview's time grows with the run's length and the size of the catalog, but not with the board's size or a crossing's reach. In bench/main.stet, a run of 8,191 cells over 1,024 rivers, on a board with a million pieces, takes about 10 ms. The same holds for a removal's preview, which takes about 3 ms there. Committing one also takes longer the more ends of one kind share a row or a column: about a second to take up 100,000 of them.
 
 ## What's proved
 
 These hold for every catalog, board and run, in any call that returns.
+
+**Laying**
 
 - A commit never breaks a connection or changes its flow, on the ground or across a span. src/connections.stet defines a connection, and `connection` and `partner` find exactly those.
 - A run lays only catalog pieces of its own network, and only on its own cells. It never builds off the board, or on an obstacle, a fixed piece or another network's piece.
@@ -77,6 +96,21 @@ These hold for every catalog, board and run, in any call that returns.
 - Every blocker is on the run. It says `off_board`, `obstacle` or `other_network` exactly when that's true of its cell, and an end that's off the board always has one.
 - A drag's run goes from the cell that was pressed to the one under the pointer. A bend that's decided stays while the pointer is out of the starting cell, coming back undecides it, and a flip always changes it.
 
+**Removing**
+
+- A line that only crosses the drag, coming into one of its cells and going out by sides that the run doesn't use, keeps both connections and their flow. That leaves out a click, and a line that goes straight on to a crossing whose other end is on the run, since that crossing may be taken up. src/crossers.stet defines this.
+- A removal never connects two pieces that weren't connected.
+- A commit makes exactly the preview's changes, changes no other cell, and returns the preview's refund. That's the total of the cells' refunds, each of which is the old piece's price less the new one's.
+- Only the network's pieces change, and never a fixed one. Each is on the run, or is the far end of a crossing whose near end is taken.
+- A new piece is from the catalog, isn't fixed, and costs no more than the old one. It has only openings that the old one had, and keeps the other connections' openings.
+- A click empties its cell of any such piece. A drag leaves such a piece no opening along the run, unless it stays whole for a line that runs through its other sides. This leaves out the cells between the ends of one of the network's crossings, if one end is on the run.
+- The blockers are exactly the run's ends that are off the board, and then there are no changes, or else the ends that are taken from between a new pair.
+- An up-to-date preview with no blockers is always carried out. A commit that's refused changes nothing.
+
+**Money**
+
+- Laying adds no more to the prices of the board's pieces than it charges, and a removal refunds exactly what it takes from them. So no mix of the two makes money.
+
 ## What's only tested
 
 For a run that isn't complete yet, the proofs don't say that it gets the best pieces, that it uses what's there, or that it's built whenever it could be. The first three items here check that on random catalogs and boards, against a plain version of NOTES.md that makes its own choices.
@@ -87,8 +121,9 @@ For a run that isn't complete yet, the proofs don't say that it gets the best pi
 - Repeating a drag after some of its ground pieces were cleared lays just those again (tests/repairs.tests).
 - A run joins nothing that it only passes. It bends a line's loose tip, wherever on the line it began, and keeps every other opening in its middle (tests/rules.tests).
 - Which movement decides a drag's bend. One move is proved to follow the rule, but the point that it's measured from is only tested, on random paths. So is a flip made before the pointer has left the starting cell, by one example (src/drag.tests).
-- The small helpers that the claims share with the code are right, such as those that read a cell or a piece's side. tests/rules.tests checks the main rules again, with a separate model of connections.
-- A preview stays quick on a long run, a vast board and with any reach (tests/speed.tests).
-- A piece's rotations, and what `obstruct` and `clear` do.
+- Which piece a removal leaves when several would do, and that it leaves one whenever one would. Which cells it ignores along a crossing, that it leaves alone a piece with no opening along the run, and that a crossing's far end does lose its span. tests/removal_model.tests checks whole previews against a plain version of NOTES.md.
+- The small helpers that the claims share with the code are right, such as those that read a cell or a piece's side. tests/rules.tests and tests/removal_rules.tests check the main rules again, with a separate model of connections.
+- A preview, of laying or removing, stays quick on a long run, a vast board and with any reach (tests/speed.tests).
+- A piece's rotations, and what `obstruct` does.
 
 Some indexes and sums are checked at run time, and `Cell.toward` panics if a coordinate leaves the range of an Int.
