@@ -1,4 +1,5 @@
 import system { FakeLog, FakeStdout }
+import track { Piece }
 
 test "the demo builds, is blocked, and finds its first road complete" {
   var stdout = FakeStdout.new()
@@ -15,4 +16,9 @@ test "the demo builds, is blocked, and finds its first road complete" {
   ]
 
   expect printed.contains(".D──┼─╞~~╡──┐...")
+}
+
+test "an unknown mark is refused, even if the catalog has pieces that aren't the sample's" {
+  sink = Piece { name: "sink", network: "belt", price: 1, north: :inlet }
+  expect sample.board_from("?", [sink]) fails sample.UnknownMark { mark: '?' }
 }

@@ -37,10 +37,14 @@ const designs: List<(Piece, Text)> = [
 
 pub fn catalog() -> List<Piece> { designs.flat_map(((piece, _)) => piece.rotations()) }
 
-fn glyph(piece: Piece) -> Char {
-  (_, glyphs) = designs.first_where(((design, _)) => design.name == piece.name)
-    else panic("{piece.name} isn't a sample piece")
+// Returns none for a piece that isn't one of the sample's.
+fn glyph_of(piece: Piece) -> Char? {
+  (_, glyphs) = try designs.first_where(((design, _)) => design.name == piece.name)
   glyphs.char_list()[piece.turns]
+}
+
+fn glyph(piece: Piece) -> Char {
+  glyph_of(piece) else panic("{piece.name} isn't a sample piece")
 }
 
 pub data UnknownMark { mark: Char }
@@ -57,7 +61,7 @@ pub fn board_from(picture: Str, pieces: [Piece] = catalog()) -> Board {
         '~' => board.obstruct(cell, :spannable)
         '#' => board.obstruct(cell, :solid)
         else => {
-          piece = pieces.first_where(each => glyph(each) == mark) else fail UnknownMark { mark }
+          piece = pieces.first_where(each => glyph_of(each) == mark) else fail UnknownMark { mark }
           board.place(cell, piece)
         }
       }
