@@ -1,21 +1,22 @@
 # Notes
 
 ## Open questions
-- **Does a removal ignore the cells along another network's crossing?** It's taken not to. Removing road along a belt's tunnel takes up the road that lies above it.
-- **What does a removal show when it's blocked as `crossing`?** It's taken to show all of its changes and their refund, even in the blocked cells.
-- **Is a crossing's end judged again once its other end has gone because of it?** It's taken not to be. Say that a tunnel's exit also takes in from the side, and loses its outlet. It's emptied if no piece keeps both inlets, even if one would keep the side inlet alone.
+- **Should joining upgrade a run that's already complete?** The ticket has joining upgrade pieces that carry the run, but rule 4 and SPEC.md say that a complete run changes nothing and costs nothing. The rule is kept, so dragging along a finished street joins none of its depots. The same drag joins them all if it also has a piece to lay.
+- **Does joining bend a loose tip that already carries the run?** It's taken to, as any upgrade does. A run that ends on the last straight of `╶─`, below an open end, leaves `╶┘` and not `╶┴`.
+- **Does a one-way run take two-way sides in order to join?** It's taken not to, since a run's end on bare ground doesn't. So a new one-way street passes a depot if the only tees are two-way.
 
 ## Rules that must always hold
 1. Laying a run never breaks a connection that I already had, on the ground or across a span.
 2. Only pieces from my catalog are ever laid.
 3. I get exactly the pieces that the preview showed, at the price that it showed, or else nothing changes.
-4. Laying a run that's already complete changes nothing and costs nothing.
+4. Laying a run that's already complete changes nothing and costs nothing, even with joining on.
 5. A run that I've paid for is connected from end to end, in the direction that I dragged.
 6. Nothing is built on an obstacle, on another network's piece or off the board.
 7. A line that only crosses a removal's drag still runs through that cell, with the same flow. A click isn't crossed: it empties its cell.
 8. A removal never connects two pieces that weren't connected.
 9. I get exactly the changes and the refund that a removal's preview showed, with no new piece from outside my catalog, or else nothing changes.
 10. No mix of laying and removing makes money: my money plus the prices of all the pieces on the board never goes up.
+11. Joining changes no piece that's off my run, and never blocks a run that I could build without it.
 
 ## Other rules
 
@@ -32,17 +33,25 @@
 - A belt that's laid over backward isn't complete. The drag is blocked as `wrong_way`, and changes nothing.
 
 **Choosing a piece**
-- A piece that already carries the run is left alone, even a one-way piece under a two-way drag that goes its way.
+- A piece that already carries the run is left alone, even a one-way piece under a two-way drag that goes its way. Only joining upgrades it.
 - An upgrade keeps each opening of the old piece, with the same flow. So a run can't reverse a belt, or make a one-way street two-way.
 - The exception is the loose tip of a line: a piece with exactly two openings that's neither fixed nor one end of a crossing. A run that carries on from there bends the tip, and doesn't make a junction, wherever on the line the drag began or ended. So a straight can become a corner, a corner a straight, and either one the end of a crossing.
 - In the middle of a run, a tip's opening needn't be kept if it isn't connected, the run doesn't use it, and the run does use the other one.
 - Where a run starts or ends, a tip's opening needn't be kept if it's the only one that isn't connected and can flow the run's way, and the run doesn't use it.
 - The sides that a two-way run opens are two-way. A one-way run uses two-way sides only if it has to.
-- A run's end on bare ground joins the open ends that face it, if the catalog has a piece for that. Nowhere else does a spare opening join anything, on the ground or across a span.
+- A run's end on bare ground joins the open ends that face it, if the catalog has a piece for that. With joining off, nowhere else does a spare opening join anything, on the ground or across a span.
 - After that, the piece with the fewest openings wins, then one whose unused openings, old or new, all point along the run, then the cheapest, and then the first in the catalog. So a tee can stand in for a missing corner.
 - A click lays one piece, chosen in the same way.
 - An upgrade costs the new piece's price less the old one's, and never less than nothing.
 - A price is from 0 to 4,294,967,295, so that a total fits in an Int.
+
+**Joining**
+- Joining is an option on a laying preview. It's off unless the game asks for it, and a commit goes by its preview's setting.
+- An open end is an opening of a piece of the run's network, fixed or not. It faces one of the run's cells from a side that the run doesn't use, isn't connected, and isn't a span's side.
+- With joining on, each cell that the run passes on the ground joins the open ends that face it, by the same choice of piece as a run's end on bare ground. So it joins as many as the catalog and the flows allow.
+- That goes for bare cells and for pieces that are already there, even ones that carry the run, unless the whole run is complete. Those are upgraded and priced as usual.
+- A cell that can join none is treated as it is with joining off. So are fixed pieces, the ends of crossings, paired or not, and the cells that the run passes on a span.
+- The route, with its crossings, and the blockers are those of the same run with joining off. So a cell stays blocked even if a piece that joins would fit there.
 
 **Crossings**
 - A route has the fewest blockers, then the least distance in new spans, and then the lowest price. So a junction, or a crossing that's already there, is preferred to a new crossing, and a crossing is never used just to save money.
@@ -60,8 +69,10 @@
   1. With no other connections, the cell is emptied.
   2. Otherwise it gets a catalog piece of the network that keeps them all, isn't fixed, and costs no more than the old one. That has only openings that the old one had and doesn't lose, each with the same flow, and each with the same span or lack of one. It has no span but the old one's, on a side that isn't lost. The fewest openings wins, then the cheapest, and then the first in the catalog.
   3. If there's no such piece, the old one stays as it is, provided that it takes in at one of its other connections and gives out at a different one. That goes by its own openings, so a two-way side does both. Otherwise the cell is emptied.
-- Where the drag leaves an end of a connected crossing by its span's side, it ignores the cells between that crossing's ends. An end that's ignored makes it ignore nothing more.
+- Where the drag leaves an end of a connected crossing by its span's side, it ignores the cells between that crossing's ends. An end that's ignored makes it ignore nothing more. Nor does another network's crossing, so removing road along a belt's tunnel takes up the road that lies above it.
 - When one end of a connected crossing is emptied, or gets a piece with no span, the other end loses the opening on its span's side too, even if it's off the run or ignored. What's left there is chosen in the same way.
+- An end isn't judged again once its other end has gone because of it. Say that a tunnel's exit also takes in from the side, and loses its outlet. It's emptied if no piece keeps both inlets, even if one would keep the side inlet alone.
 - A cell's refund is the old piece's price, less that of any new one.
 - Just two things block a removal. If either end of the run is off the board, it has just those blockers, and no changes. And if two ends that weren't connected would become a connected pair, each end of their kind that's taken from between them is blocked as `crossing`, even if it's off the run.
+- A removal that's blocked as `crossing` still shows all of its changes and their refund, even in the blocked cells.
 - A removal's preview takes no longer on a larger board, or with a longer reach.
