@@ -69,24 +69,32 @@ internal fn fit(board: Board, brush: Brush, need: Need) -> Fit {
     if existing.is_fixed { return :blocked(:no_piece) }
   }
 
-  tip = loose_tip(board, stop)
-  var best: (Rank, Size)? = none
-  for index, piece in board.catalog {
-    invariant if best is some((_, chosen)) {
-      chosen < board.catalog.size and suits(board, brush, need, tip, board.catalog[chosen])
-    }
-
-    if not suits(board, brush, need, tip, piece) { continue }
-    candidate = (rank(board, brush, stop, piece), index)
-    if best is none or (best is some(leader) and candidate < leader) { best = candidate }
-  }
-
-  (_, index) = best else return :blocked(:no_piece)
+  index = best_piece(board, brush, need, is_free_end(board, stop)) else return :blocked(:no_piece)
   if need.span is some(span) and would_cut(board, brush, stop.cell, span) {
     return :blocked(:crossing)
   }
 
   :lay(index)
+}
+
+// Finds the piece to lay, by its position in the catalog. `may_join` lets its spare openings join
+// the open ends that face them.
+fn best_piece(board: Board, brush: Brush, need: Need, may_join: Bool) -> Size? {
+  tip = loose_tip(board, need.stop)
+  var best: (Rank, Size)? = none
+  for index, piece in board.catalog {
+    invariant if best is some((_, chosen)) {
+      chosen < board.catalog.size
+        and suits(board, brush, need, tip, may_join, board.catalog[chosen])
+    }
+
+    if not suits(board, brush, need, tip, may_join, piece) { continue }
+    candidate = (rank(board, brush, need.stop, piece), index)
+    if best is none or (best is some(leader) and candidate < leader) { best = candidate }
+  }
+
+  (_, index) = try best
+  index
 }
 
 // An upgrade costs the difference. It's never a refund, so no drag can earn money.
@@ -119,11 +127,11 @@ fn opposes(piece: Piece, stop: Stop) -> Bool {
 }
 
 // Whether the piece may be laid at this stop.
-fn suits(board: Board, brush: Brush, need: Need, tip: Side?, piece: Piece) -> Bool {
+fn suits(board: Board, brush: Brush, need: Need, tip: Side?, may_join: Bool, piece: Piece) -> Bool {
   can_lay(piece, brush.network)
     and carries(piece, need)
     and piece.span == (board.piece_at(need.stop.cell)?.span else need.span)
-    and Side.all.all(side => suits_side(board, brush, need.stop, tip, piece, side))
+    and Side.all.all(side => suits_side(board, brush, need.stop, tip, may_join, piece, side))
 }
 
 fn suits_side(
@@ -131,6 +139,7 @@ fn suits_side(
   brush: Brush,
   stop: Stop,
   tip: Side?,
+  may_join: Bool,
   piece: Piece,
   side: Side,
 ) -> Bool {
@@ -140,7 +149,7 @@ fn suits_side(
 
   // A spare opening mustn't join a line that the player only dragged past.
   if piece.spans_toward(side) { return board.partner_for(stop.cell, piece) is none }
-  is_free_end(board, stop) or not board.would_join(stop.cell, side, piece)
+  may_join or not board.would_join(stop.cell, side, piece)
 }
 
 // Returns the opening that the piece which is there now has on this side, if it's open.
