@@ -77,6 +77,27 @@ internal fn fit(board: Board, brush: Brush, need: Need) -> Fit {
   :lay(index)
 }
 
+// Like `fit`, but a cell on the ground also joins the open ends that face it, if it can.
+internal fn fit_joining(board: Board, brush: Brush, need: Need) -> Fit {
+  plain = fit(board, brush, need)
+  if plain is :blocked(_) or need.span is not none { return plain }
+  if board.piece_at(need.stop.cell) is some(existing) {
+    if existing.is_fixed or existing.span is not none { return plain }
+  }
+
+  index = best_piece(board, brush, need, may_join: true) else return plain
+  if joins_open_end(board, need.stop, board.catalog[index]) { :lay(index) } else { plain }
+}
+
+// Whether the piece would make a new connection on the ground, by a side that the run doesn't use.
+fn joins_open_end(board: Board, stop: Stop, piece: Piece) -> Bool {
+  Side.all.any(side => {
+    not stop.has_side(side)
+      and board.would_join(stop.cell, side, piece)
+      and board.connection(stop.cell, side) is none
+  })
+}
+
 // Finds the piece to lay, by its position in the catalog. `may_join` lets its spare openings join
 // the open ends that face them.
 fn best_piece(board: Board, brush: Brush, need: Need, may_join: Bool) -> Size? {
@@ -147,7 +168,7 @@ fn suits_side(
   if side != tip and opening_before(board, stop, side) is some(before) { return opening == before }
   if stop.has_side(side) { return brush.is_one_way or opening == :two_way }
 
-  // A spare opening mustn't join a line that the player only dragged past.
+  // Unless it's asked to, a spare opening mustn't join a line that the player only dragged past.
   if piece.spans_toward(side) { return board.partner_for(stop.cell, piece) is none }
   may_join or not board.would_join(stop.cell, side, piece)
 }

@@ -5,7 +5,7 @@ part proofs/preview
 import ./board { Board }
 import ./complete { direction, is_complete, is_main_part, is_path, leads, main_part_survives }
 import ./connections { harmless_changes_keep_connections, is_harmless, is_laid, keeps_connections }
-import ./fit { Blocker, Brush, Need, fit, is_cause, price_to_lay }
+import ./fit { Blocker, Brush, Need, fit, fit_joining, is_cause, price_to_lay }
 import ./grid { Cell, Run, Stop, next_stop_is_adjacent, stop_is_on_run }
 import ./piece { Piece, Price }
 import ./plans { all_met, has_need, is_met, is_plan, meets_need, met_plan_is_path }
@@ -20,6 +20,7 @@ pub data Preview {
   run: Run,
   network: Text,
   is_one_way: Bool,
+  is_joining: Bool = false,
   // Only the cells that would change, in the order of the run.
   ghosts: Map<Cell, Ghost> = Map(),
   // The total of the ghosts' prices.
@@ -31,9 +32,17 @@ pub data Preview {
 pub fn Preview.can_build(self) -> Bool { @blockers.is_empty() }
 
 // Works out what laying the run would do. `is_one_way` matters only in a network that has both
-// one-way and two-way pieces.
-pub fn Preview.new(board: Board, run: Run, network: Str, is_one_way: Bool = false) -> Preview {
+// one-way and two-way pieces. With `is_joining`, a run that isn't complete yet also joins the open
+// ends that it passes.
+pub fn Preview.new(
+  board: Board,
+  run: Run,
+  network: Str,
+  is_one_way: Bool = false,
+  is_joining: Bool = false,
+) -> Preview {
   claim result.run == run and result.network == network and result.is_one_way == is_one_way
+  claim result.is_joining == is_joining
   claim result.price == result.ghosts.values().sum(ghost => ghost.price)
   claim every cell, ghost in result.ghosts { is_sound(board, network, cell, ghost) }
 
@@ -75,7 +84,7 @@ pub fn Preview.new(board: Board, run: Run, network: Str, is_one_way: Bool = fals
     laid_run_is_complete(board, network, run, laid)
   }
 
-  var preview = Preview { run, network, is_one_way }
+  var preview = Preview { run, network, is_one_way, is_joining }
   for cell in [run.start, run.end] {
     if not board.has(cell) { preview.blockers[cell] = :off_board }
   }
@@ -87,6 +96,9 @@ pub fn Preview.new(board: Board, run: Run, network: Str, is_one_way: Bool = fals
   needs = route(board, brush, part.stops())
   prove is_plan(board, network, part, needs)
   proof plan_stays_on_run(board, network, run, part, needs)
+
+  // A complete run changes nothing, so it joins nothing either.
+  should_join = is_joining and needs.any(need => fit(board, brush, need) is not :keep)
   for at, need in needs {
     invariant every cell, _ in preview.ghosts {
       any done in 0..at { needs[done].stop.cell == cell }
@@ -109,7 +121,8 @@ pub fn Preview.new(board: Board, run: Run, network: Str, is_one_way: Bool = fals
 
     cell = need.stop.cell
     prove every done in 0..at { needs[done].stop.cell != cell }
-    match fit(board, brush, need) {
+    choice = if should_join { fit_joining(board, brush, need) } else { fit(board, brush, need) }
+    match choice {
       :keep => {}
       :lay(index) => preview.ghosts[cell] = ghost_of(board, cell, board.catalog[index])
       :blocked(blocker) => preview.blockers[cell] = blocker
@@ -188,12 +201,13 @@ pub fn Preview.commit(self, edit board: Board) -> Int fails CommitError {
   claim if succeeds { board.worth() - (old board).worth() <= result }
 
   // An up-to-date preview with no blockers is always built, and a refusal changes nothing.
-  claim succeeds == (@can_build() and Preview(old board, @run, @network, @is_one_way) == self)
+  claim succeeds
+    == (@can_build() and Preview(old board, @run, @network, @is_one_way, @is_joining) == self)
   claim if fails { identical(board, old board) }
 
   // The run is planned again, so that no preview is trusted: it may be old, edited or another
   // board's. A change elsewhere on the board doesn't spoil it.
-  current = Preview(board, @run, @network, @is_one_way)
+  current = Preview(board, @run, @network, @is_one_way, @is_joining)
   if current != self { fail :stale }
   if not current.can_build() { fail :blocked }
 
