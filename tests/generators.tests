@@ -55,6 +55,24 @@ pub fn disturb(edit rng: random.Rng, edit board: Board, cell: Cell) {
   }
 }
 
+// Lays some or all of a run, and then puts stray pieces of its network beside it.
+pub fn scatter_beside(edit rng: random.Rng, edit board: Board, run: Run, network: Str) {
+  cells = run.stops().map(stop => stop.cell)
+  for cell in cells {
+    if rng.below(4) > 0 { board.clear(cell) }
+  }
+
+  for cell, ghost in Preview(board, run, network).ghosts {
+    if rng.below(3) > 0 { board.place(cell, ghost.piece) }
+  }
+
+  strays = board.catalog.filter(piece => piece.network == network)
+  for cell in cells {
+    beside = cell.toward(pick(edit rng, Side.all))
+    if board.has(beside) and not cells.has(beside) { board.place(beside, pick(edit rng, strays)) }
+  }
+}
+
 // A catalog in which many pieces would do for a cell. Some differ from another in one side, and
 // some only in name, and there are few prices, so that every rule has ties to break.
 pub fn crowded_catalog(edit rng: random.Rng) -> List<Piece> {

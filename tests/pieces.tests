@@ -1,5 +1,5 @@
-// A slow, plain version of "Choosing a piece" in NOTES.md. It only asks the package what a cell
-// holds, so keep it apart from src/fit.stet, however alike they look.
+// A slow, plain version of "Choosing a piece" and "Joining" in NOTES.md. It only asks the package
+// what a cell holds, so keep it apart from src/fit.stet, however alike they look.
 
 import random
 import track { Blocker, Board, Opening, Piece, Preview, Side, Span, Stop }
@@ -24,23 +24,67 @@ pub fn choice_at(board: Board, network: Str, is_one_way: Bool, stop: Stop, span:
     return :blocked(:crossing)
   }
 
-  on_sale = board.catalog.filter(piece => piece.network == network and not piece.is_fixed)
-  is_two_way = not is_one_way and on_sale.any(piece => count_sides(piece, Side.all, :two_way) > 0)
-  candidates = on_sale.filter(piece => {
-    lets_through(piece, stop, span)
-      and piece.span == (board.piece_at(stop.cell)?.span else span)
-      and has_fair_sides(board, stop, is_two_way, piece)
-  })
-
-  if winner(board, stop, is_two_way, candidates) is some(piece) {
+  if piece_for(board, network, is_one_way, stop, span, is_bare_end(board, stop)) is some(piece) {
     :lay(piece)
   } else {
     :blocked(:no_piece)
   }
 }
 
+// Says what a stop gets with joining on, in a run that isn't complete, from what it gets with it
+// off.
+pub fn joined_choice_at(
+  board: Board,
+  network: Str,
+  is_one_way: Bool,
+  stop: Stop,
+  off: Choice,
+) -> Choice {
+  left = match off {
+    :blocked(_) => return off
+    :lay(piece) => piece
+    :keep => board.piece_at(stop.cell) else panic("only a piece can be kept")
+  }
+
+  if left.is_fixed or left.span is not none { return off }
+  piece = piece_for(board, network, is_one_way, stop, none, true) else return off
+  is_joined = Side.all.any(side => {
+    faces_open_end(board, network, stop, side) and would_link(board, stop, side, piece)
+  })
+
+  if is_joined { :lay(piece) } else { off }
+}
+
+fn faces_open_end(board: Board, network: Str, stop: Stop, side: Side) -> Bool {
+  neighbor = board.piece_at(stop.cell.toward(side)) else return false
+  neighbor.network == network
+    and neighbor.opening(side.opposite()) != :closed
+    and not used_sides(stop).has(side)
+    and not is_linked(board, stop, side)
+    and neighbor.span?.side != side.opposite()
+}
+
+fn piece_for(
+  board: Board,
+  network: Str,
+  is_one_way: Bool,
+  stop: Stop,
+  span: Span?,
+  joins: Bool,
+) -> Piece? {
+  on_sale = board.catalog.filter(piece => piece.network == network and not piece.is_fixed)
+  is_two_way = not is_one_way and on_sale.any(piece => count_sides(piece, Side.all, :two_way) > 0)
+  candidates = on_sale.filter(piece => {
+    lets_through(piece, stop, span)
+      and piece.span == (board.piece_at(stop.cell)?.span else span)
+      and has_fair_sides(board, stop, is_two_way, joins, piece)
+  })
+
+  winner(board, stop, is_two_way, joins, candidates)
+}
+
 // Each rule in turn drops all but the pieces that do best by it.
-fn winner(board: Board, stop: Stop, is_two_way: Bool, candidates: [Piece]) -> Piece? {
+fn winner(board: Board, stop: Stop, is_two_way: Bool, joins: Bool, candidates: [Piece]) -> Piece? {
   used = used_sides(stop)
   spare = Side.all.filter(side => not used.has(side))
   sideways = spare.filter(side => not used.has(side.opposite()))
@@ -50,7 +94,7 @@ fn winner(board: Board, stop: Stop, is_two_way: Bool, candidates: [Piece]) -> Pi
     keep_least(edit left, piece => count_sides(piece, used, :two_way))
   }
 
-  if is_bare_end(board, stop) {
+  if joins {
     keep_least(edit left, piece => -spare.count(side => would_link(board, stop, side, piece)))
   }
 
@@ -91,8 +135,8 @@ fn is_bare_end(board: Board, stop: Stop) -> Bool {
   used_sides(stop).size < 2 and board.piece_at(stop.cell) is none
 }
 
-// Whether the piece keeps what's open, opens the run's sides its way, and joins nothing else.
-fn has_fair_sides(board: Board, stop: Stop, is_two_way: Bool, piece: Piece) -> Bool {
+// Whether the piece keeps what's open, opens the run's sides its way, and joins only if it may.
+fn has_fair_sides(board: Board, stop: Stop, is_two_way: Bool, joins: Bool, piece: Piece) -> Bool {
   Side.all.all(side => {
     before = board.piece_at(stop.cell)?.opening(side) else :closed
     if before != :closed and side != movable_side(board, stop) {
@@ -100,7 +144,7 @@ fn has_fair_sides(board: Board, stop: Stop, is_two_way: Bool, piece: Piece) -> B
     } else if used_sides(stop).has(side) {
       not is_two_way or piece.opening(side) == :two_way
     } else {
-      is_bare_end(board, stop) or not would_link(board, stop, side, piece)
+      joins or not would_link(board, stop, side, piece)
     }
   })
 }

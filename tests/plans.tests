@@ -3,9 +3,14 @@
 
 import random
 import track { Blocker, Board, Cell, Piece, Preview, Run, Side, Span, Stop }
-import ./generators { board_of_crossings, crowded_catalog, disturb, long_run, networks, pick, size }
-import ./links { Link, destination, is_laid, links }
-import ./pieces { Choice, choice_at }
+import ./generators {
+  board_of_crossings, busy_board, crowded_catalog, disturb, long_run, networks, pick, random_run,
+  scatter_beside, size,
+}
+import ./links { Link, destination, is_complete, is_laid, links }
+import ./pieces { Choice, choice_at, joined_choice_at }
+
+type Outcome = (List<(Cell, Piece)>, List<(Cell, Blocker)>, Int)
 
 data Request { network: Text, is_one_way: Bool }
 
@@ -130,6 +135,25 @@ fn parts_to_build(board: Board, network: Str, run: Run) -> List<Run> {
   parts
 }
 
+// Returns what the plan for a run becomes with joining on.
+fn Plan.joined(self, board: Board, request: Request, run: Run) -> Plan {
+  if is_complete(board, request.network, run) { return self }
+  stops = Map.of(run.stops(), stop => (stop.cell, stop))
+  choices = @choices.map(((cell, off)) => {
+    (cell, joined_choice_at(board, request.network, request.is_one_way, stops[cell], off))
+  })
+
+  Plan { ..self, choices }
+}
+
+fn Plan.outcome(self, board: Board) -> Outcome { (@pieces(), @blockers(), @price(board)) }
+
+fn outcome_of(preview: Preview) -> Outcome {
+  pieces = preview.ghosts.map((cell, ghost) => (cell, ghost.piece))
+  (pieces, preview.blockers.map((cell, why) => (cell, why)), preview.price)
+}
+
+// Checks a preview that has joining off, and then the same one with it on.
 fn check_preview(board: Board, preview: Preview) {
   request = Request { network: preview.network, is_one_way: preview.is_one_way }
   by_part = parts_to_build(board, preview.network, preview.run)
@@ -140,11 +164,13 @@ fn check_preview(board: Board, preview: Preview) {
     by_part.map(plans => plans.map(plan => plan.work()).sorted().reversed()[0]).sorted()[0]
   allowed = by_part.flat_map(plans => plans.filter(plan => plan.work() <= most_work))
 
-  pieces = preview.ghosts.map((cell, ghost) => (cell, ghost.piece))
-  blockers = preview.blockers.map((cell, why) => (cell, why))
-  expect allowed
-    .map(plan => (plan.pieces(), plan.blockers(), plan.price(board)))
-    .has((pieces, blockers, preview.price))
+  expect allowed.map(plan => plan.outcome(board)).has(outcome_of(preview))
+
+  followed = allowed.filter(plan => plan.outcome(board) == outcome_of(preview))
+  joining = Preview(board, preview.run, preview.network, preview.is_one_way, is_joining: true)
+  expect followed
+    .map(plan => plan.joined(board, request, preview.run).outcome(board))
+    .has(outcome_of(joining))
 }
 
 test "a preview is one of the best plans, in any direction and around a corner" (seed: u32) {
@@ -157,6 +183,17 @@ test "a preview is one of the best plans, in any direction and around a corner" 
     preview = Preview(board, run, pick(edit rng, networks), is_one_way: rng.below(4) == 0)
     check_preview(board, preview)
     if preview.can_build() and rng.below(3) == 0 { _ = preview.commit(edit board) }
+  }
+}
+
+test "among open ends, a preview joins those that the notes say" (seed: u32) {
+  var rng = random.new(seed)
+  var board = busy_board(edit rng)
+  for _ in 0..10 {
+    run = random_run(edit rng)
+    network = pick(edit rng, networks)
+    scatter_beside(edit rng, edit board, run, network)
+    check_preview(board, Preview(board, run, network, is_one_way: rng.below(4) == 0))
   }
 }
 
