@@ -3,17 +3,24 @@
 import random
 import track { Blocker, Board, Cell, Piece, Preview, Run, Side, Span, Stop }
 import ./generators {
-  crowded_catalog, disturb, long_run, networks, pick, random_catalog, random_cell, random_run, size,
+  busy_board, crowded_catalog, disturb, long_run, networks, pick, random_catalog, random_cell,
+  random_run, scatter_beside, size,
 }
 import ./links { Link, destination, is_complete, is_laid, links }
 
-fn check_drag(edit board: Board, run: Run, network: Str, is_one_way: Bool) {
+fn check_drag(
+  edit board: Board,
+  run: Run,
+  network: Str,
+  is_one_way: Bool,
+  is_joining: Bool = false,
+) {
   check_tips_are_bent(board, run, network, is_one_way)
   check_any_press_will_do(board, run, network, is_one_way)
   check_other_openings_are_kept(board, run, network, is_one_way)
 
   before = copy board
-  preview = Preview(board, run, network, is_one_way)
+  preview = Preview(board, run, network, is_one_way, is_joining)
   if is_complete(before, network, run) {
     expect preview.can_build() and preview.ghosts.is_empty() and preview.price == 0
   }
@@ -27,23 +34,29 @@ fn check_drag(edit board: Board, run: Run, network: Str, is_one_way: Bool) {
   expect preview.commit(edit board) == preview.price
   expect links(board).has_all(links(before))
   expect is_complete(board, network, run)
-  for link in links(board).difference(links(before)) { expect was_asked_for(run, link) }
+  for link in links(board).difference(links(before)) { expect was_asked_for(preview, link) }
   check_matches(preview, before, board)
 
   // The whole run is now complete, and so is nearly any part of it.
   for stop in run.stops() {
     for part in [Run { ..run, end: stop.cell }, Run { ..run, start: stop.cell }] {
       if part != run and not is_complete(board, network, part) { continue }
-      again = Preview(board, part, network, is_one_way)
+      again = Preview(board, part, network, is_one_way, is_joining)
       expect again.can_build() and again.ghosts.is_empty() and again.price == 0
     }
   }
 }
 
-// A run may join only the cells that it goes through, and whatever faces its ends.
-fn was_asked_for(run: Run, link: Link) -> Bool {
+// A run may join only the cells that it goes through, and whatever faces its ends. With joining
+// on, it may also join a neighbor of any of those cells.
+fn was_asked_for(preview: Preview, link: Link) -> Bool {
+  run = preview.run
   cells = run.stops().map(stop => stop.cell)
   ends = [link.from, link.to]
+  if preview.is_joining and link.cells().size == 2 and ends.any(end => cells.has(end)) {
+    return true
+  }
+
   cells.has(link.from) and cells.has(link.to) or ends.has(run.start) or ends.has(run.end)
 }
 
@@ -175,6 +188,41 @@ test "a drag keeps the rules when it's repeated as the cells along it change" (s
     cell = pick(edit rng, run.stops()).cell
     disturb(edit rng, edit board, cell)
     check_drag(edit board, run, network, false)
+  }
+}
+
+// Joining keeps a run's blockers and crossings, and the links that it would have made anyway.
+fn check_joining_only_adds(board: Board, run: Run, network: Str, is_one_way: Bool) {
+  off = Preview(board, run, network, is_one_way)
+  on = Preview(board, run, network, is_one_way, is_joining: true)
+  expect on.blockers == off.blockers
+  expect on.ghosts.filter((_, ghost) => ghost.piece.span is not none)
+    == off.ghosts.filter((_, ghost) => ghost.piece.span is not none)
+
+  if not off.can_build() { return }
+  var with_off = copy board, with_on = copy board
+  _ = off.commit(edit with_off)
+  _ = on.commit(edit with_on)
+
+  // A one-way run may lose a way back along itself, if the piece that joins is one-way there.
+  cells = run.stops().map(stop => stop.cell)
+  for lost in links(with_off).difference(links(with_on)) {
+    expect is_one_way and cells.find(lost.to) is some(at) and cells.get(at + 1) == lost.from
+  }
+
+  expect (links(with_on) == links(with_off)) == (outcome(on) == outcome(off))
+}
+
+test "every drag with joining on keeps the rules" (seed: u32) {
+  var rng = random.new(seed)
+  var board = busy_board(edit rng)
+  for _ in 0..15 {
+    run = random_run(edit rng)
+    network = pick(edit rng, networks)
+    is_one_way = rng.below(4) == 0
+    scatter_beside(edit rng, edit board, run, network)
+    check_joining_only_adds(board, run, network, is_one_way)
+    check_drag(edit board, run, network, is_one_way, is_joining: true)
   }
 }
 

@@ -73,6 +73,19 @@ test "a long drag takes time in proportion to its length, whatever is in its way
   expect preview.ghosts.size + preview.blockers.size <= long
 }
 
+test "a long street joins the depots along it in time that's in proportion to its length" {
+  side = 1 << 40
+  var town = Board(side, side, catalog_with_reach(side))
+  depot = town.catalog.first_where(piece => piece.is_fixed) else panic("the sample has depots")
+  for y in 0..long { town.place(cell((0, y)), depot) }
+
+  // All but the last cell is laid already, so it's only there that the run is seen to be
+  // incomplete.
+  _ = Preview(town, run((1, 0), (1, long - 2)), "road").commit(edit town)
+  preview = Preview(town, run((1, 0), (1, long - 1)), "road", is_joining: true)
+  expect preview.ghosts.size == long - 1
+}
+
 test "a short removal is quick on a vast board, even if its bridge spans all of it" {
   side = 1 << 40
   var town = Board(side, side, catalog_with_reach(side))
