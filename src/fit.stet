@@ -79,6 +79,15 @@ internal fn fit(board: Board, brush: Brush, need: Need) -> Fit {
 
 // Like `fit`, but a cell on the ground also joins the open ends that face it, if it can.
 internal fn fit_joining(board: Board, brush: Brush, need: Need) -> Fit {
+  claim if result is :lay(index) {
+    board.catalog.get(index) is some(piece)
+      and can_lay(piece, brush.network)
+      and is_harmless(board, need.stop.cell, piece)
+      and meets_need(piece, brush.network, need)
+  }
+
+  claim result is :lay(_) or result == fit(board, brush, need)
+
   plain = fit(board, brush, need)
   if plain is :blocked(_) or need.span is not none { return plain }
   if board.piece_at(need.stop.cell) is some(existing) {
