@@ -42,6 +42,21 @@ pub spec fn is_laid(board: Board, network: Str, stop: Stop) -> Bool {
     and (if stop.exit is some(side) { piece.ground_opening(side).gives_out })
 }
 
+// Whether the piece would connect to a neighbor that this cell isn't connected to yet, and neither
+// it nor the piece that it replaces is the end of a crossing.
+pub spec fn is_joiner(board: Board, cell: Cell, piece: Piece) -> Bool {
+  piece.span is none and board.piece_at(cell)?.span is none and any side: Side {
+    any to: Cell {
+      distance(cell, side, to) == 1
+        and board.piece_at(to) is some(neighbor)
+        and neighbor.network == piece.network
+        and piece.opening(side).meets(neighbor.opening(side.opposite()))
+        and not neighbor.spans_toward(side.opposite())
+        and not is_connected(board, cell, side, to)
+    }
+  }
+}
+
 // Whether no connected pair of this kind has the cell between its ends.
 pub spec fn is_outside_pairs(board: Board, cell: Cell, network: Str, span: Span) -> Bool {
   every from: Cell {

@@ -1,7 +1,7 @@
 // Chooses the piece for one cell of a run.
 
 import ./board { Board }
-import ./connections { is_harmless }
+import ./connections { is_harmless, is_joiner }
 import ./grid { Cell, Side, Stop }
 import ./piece { Opening, Piece, Price, Span }
 import ./plans { cuts_nothing, is_met, meets_need }
@@ -86,7 +86,9 @@ internal fn fit_joining(board: Board, brush: Brush, need: Need) -> Fit {
       and meets_need(piece, brush.network, need)
   }
 
-  claim result is :lay(_) or result == fit(board, brush, need)
+  claim if fit(board, brush, need) returns off {
+    result == off or is_joined_fit(board, need.stop.cell, off, result)
+  }
 
   plain = fit(board, brush, need)
   if plain is :blocked(_) or need.span is not none { return plain }
@@ -96,6 +98,15 @@ internal fn fit_joining(board: Board, brush: Brush, need: Need) -> Fit {
 
   index = best_piece(board, brush, need, may_join: true) else return plain
   if joins_open_end(board, need.stop, board.catalog[index]) { :lay(index) } else { plain }
+}
+
+// Whether joining may put the second choice in place of the first.
+internal spec fn is_joined_fit(board: Board, cell: Cell, off: Fit, on: Fit) -> Bool {
+  off is not :blocked(_)
+    and (if off is :lay(before) { board.catalog.get(before)?.span is none })
+    and on is :lay(index)
+    and board.catalog.get(index) is some(piece)
+    and is_joiner(board, cell, piece)
 }
 
 // Whether the piece would make a new connection on the ground, by a side that the run doesn't use.

@@ -1,11 +1,13 @@
 // Shows what a run would build, and builds it.
 
-part proofs/preview
+part proofs/joining, proofs/preview
 
 import ./board { Board }
 import ./complete { direction, is_complete, is_main_part, is_path, leads, main_part_survives }
-import ./connections { harmless_changes_keep_connections, is_harmless, is_laid, keeps_connections }
-import ./fit { Blocker, Brush, Need, fit, fit_joining, is_cause, price_to_lay }
+import ./connections {
+  harmless_changes_keep_connections, is_harmless, is_joiner, is_laid, keeps_connections,
+}
+import ./fit { Blocker, Brush, Fit, Need, fit, fit_joining, is_cause, is_joined_fit, price_to_lay }
 import ./grid { Cell, Run, Stop, next_stop_is_adjacent, stop_is_on_run }
 import ./piece { Piece, Price }
 import ./plans { all_met, has_need, is_met, is_plan, meets_need, met_plan_is_path }
@@ -75,6 +77,19 @@ pub fn Preview.new(
     }
   }
 
+  // Whatever the setting, the preview follows the same route, and only joining departs from `fit`.
+  spec asked = Brush(board.catalog, network, is_one_way)
+  spec planned = route(board, asked, trim(board, asked, run).stops())
+  claim if board.has(run.start) and board.has(run.end) {
+    (every need in planned {
+      follows(board, result, need.stop.cell, fit(board, asked, need))
+    }) and every cell: Cell { has_need(planned, cell) or shows(board, result, cell, :keep) }
+  } else {
+    every cell: Cell {
+      shows(board, result, cell, off_board_choice(board, run, cell))
+    }
+  }
+
   proof complete_run_is_on_board(board, network, run)
   prove every laid: List<Stop> {
     if run.has_stops(laid) and every stop in laid { is_laid(board, network, stop) } {
@@ -106,6 +121,14 @@ pub fn Preview.new(
 
     invariant if preview.can_build() {
       every done in 0..at { is_answered(board, network, preview.ghosts, needs[done]) }
+    }
+
+    invariant every cell, _ in preview.blockers {
+      any done in 0..at { needs[done].stop.cell == cell }
+    }
+
+    invariant every done in 0..at {
+      follows(board, preview, needs[done].stop.cell, fit(board, brush, needs[done]))
     }
 
     invariant preview.price == 0
