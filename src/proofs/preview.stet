@@ -48,6 +48,7 @@ proof fn laid_run_is_complete(board: Board, network: Str, run: Run, stops: [Stop
   claim is_complete(board, network, run)
 
   prove every at in 1..stops.size { leads(board, network, stops[at - 1].cell, stops[at].cell) } by {
+    // Each stop is next to the one before, so their pieces meet on the ground.
     next_stop_is_adjacent(run, stops, at)
   }
 
