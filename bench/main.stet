@@ -1,4 +1,4 @@
-// Times laying and removing the longest drag on a large, crowded board.
+// Times laying, joining and removing the longest drag on a large, crowded board.
 
 import track { Board, Cell, Piece, Preview, Removal, Run, Span }
 import ../demo/sample
@@ -23,6 +23,20 @@ fn crowded_board(reach: Size) -> Board {
   board
 }
 
+// Times the run with joining on, and a side street beside each cell of its first leg.
+fn time_joining(take board: Board, run: Run) {
+  street = board.catalog.first_where(piece => piece.name == "dead end" and piece.north == :two_way)
+    else panic("the sample has dead ends")
+  for x in 0..side - 1 { board.place(Cell { x, y: 1 }, street) }
+  started = Clock.monotonic()
+  preview = Preview(board, run, "road", is_joining: true)
+  previewed = Clock.monotonic()
+  _ = preview.commit(edit board)
+  Console.print(
+    "  joining: previewed in {previewed - started}, committed in {Clock.monotonic() - previewed}"
+  )
+}
+
 fn main() {
   run = Run { start: Cell { x: 0, y: 0 }, end: Cell { x: side - 1, y: side - 1 } }
   for reach in [4, 64, side] {
@@ -42,5 +56,7 @@ fn main() {
     Console.print(
       "  removal: {removal.changes.size} changes, previewed in {shown - pressed}, committed in {Clock.monotonic() - shown}"
     )
+
+    time_joining(board, run)
   }
 }
