@@ -65,26 +65,37 @@ demo/main.stet plays the drags in the picture, and demo/sample.stet has a fuller
     ╶─┼─╴   →   ..│..
     ..╵..       ..╵..
 
+A run normally joins only what it goes through, and the open ends that face its own ends on bare ground. With `Preview(board, run, "road", is_joining: true)`, it also joins the open ends that it passes, such as depots, side streets and feeder belts. Here a street is dragged from north to south, for 46 with joining off and 69 with it on:
+
+    before   off   on
+    ...      .╷.   .╷.
+    D..      D│.   D┤.
+    ...      .│.   .│.
+    D.╴      D│╴   D┼╴
+    ...      .╵.   .╵.
+
+Each cell on the ground joins as many as the catalog and the flows allow, and a piece that's already there is upgraded for the difference in price. Fixed pieces and the ends of crossings are treated as they are with joining off, and the route and the blockers are the same. A run that's already complete is still free, so it joins nothing.
+
 | Name | What it's for |
 |-|-|
 | `Piece` | Each side is `:closed`, `:two_way`, `:inlet` or `:outlet`. Only pieces of one `network` connect. A `span` makes the piece one end of a bridge or tunnel. The span's side has to be open, and one-way pieces need an entrance and an exit. Mark a station or a machine `is_fixed`, so that runs join it but never lay or replace it. |
 | `Board` | `place`, `obstruct` and `clear` set cells directly, as when a level is loaded, and may cut lines. An obstacle is `:spannable` or `:solid`. `piece_at`, `obstacle_at` and `occupied_cells` read cells. `connection(cell, side)` says where a side leads, and `partner(cell)` finds a crossing's other end. |
 | `Drag` | `move_to` follows the pointer, `flip` moves the corner to the other side, and `run` returns the run. The first clear movement decides the bend, and going back to the starting cell undecides it. Without a `tile_size`, points are cells. |
 | `Run` | A start, an end and a bend, which you can also write yourself. North is toward smaller y. |
-| `Preview` | Has `ghosts`, `price` and `blockers`. If a network has both one-way and two-way pieces, pass `is_one_way: true` to lay the one-way ones. |
-| `preview.commit` | Lays the whole run and returns its price, or changes nothing. It fails with `:blocked`, or with `:stale` if the run would now be previewed differently. |
+| `Preview` | Has `ghosts`, `price` and `blockers`. If a network has both one-way and two-way pieces, pass `is_one_way: true` to lay the one-way ones. Pass `is_joining: true` to join the open ends that the run passes. |
+| `preview.commit` | Lays the whole run and returns its price, or changes nothing. It fails with `:blocked`, or with `:stale` if the run would now be previewed differently. It goes by the preview's own settings. |
 | `Removal` | Previews taking up the line that a run follows, whichever way it flows. Has `changes`, `refund` and `blockers`. Each `Change` has the piece that it `removes`, any that it `leaves`, and its `refund`. A change or a blocker can be off the run, at a crossing's far end. |
 | `removal.commit` | Makes all the changes and returns the refund, or changes nothing. It fails with a `RemovalError`, which is `:blocked` or `:stale` as in laying. |
 
 NOTES.md says how a piece is chosen when several would do, and what a removal leaves.
 
-A preview's time grows with the run's length and the size of the catalog, but not with the board's size or a crossing's reach. In bench/main.stet, a run of 8,191 cells over 1,024 rivers, on a board with a million pieces, takes about 10 ms. The same holds for a removal's preview, which takes about 3 ms there. Committing one also takes longer the more ends of one kind share a row or a column: about a second to take up 100,000 of them.
+A preview's time grows with the run's length and the size of the catalog, but not with the board's size or a crossing's reach. In bench/main.stet, a run of 8,191 cells over 1,024 rivers, on a board with a million pieces, takes about 10 ms, with joining on or off. The same holds for a removal's preview, which takes about 3 ms there. Committing one also takes longer the more ends of one kind share a row or a column: about a second to take up 100,000 of them.
 
 ## What's proved
 
 These hold for every catalog, board and run, in any call that returns.
 
-**Laying**
+**Laying,** with joining on or off
 
 - A commit never breaks a connection or changes its flow, on the ground or across a span. src/connections.stet defines a connection, and `connection` and `partner` find exactly those.
 - A run lays only catalog pieces of its own network, and only on its own cells. It never builds off the board, or on an obstacle, a fixed piece or another network's piece.
@@ -95,6 +106,11 @@ These hold for every catalog, board and run, in any call that returns.
 - A run's stops are the cells of its two legs, in order.
 - Every blocker is on the run. It says `off_board`, `obstacle` or `other_network` exactly when that's true of its cell, and an end that's off the board always has one.
 - A drag's run goes from the cell that was pressed to the one under the pointer. A bend that's decided stays while the pointer is out of the starting cell, coming back undecides it, and a flip always changes it.
+
+**Joining**
+
+- Joining changes no piece that's off the run. The blockers are exactly those of the same run with joining off, so it never blocks a run that could be built without it.
+- A cell's ghost differs from what it has with joining off only if the new piece connects to a neighbor that the cell wasn't connected to. That's never where a crossing ends, so the same crossings are laid. That a run does join all that it can is only tested.
 
 **Removing**
 
@@ -119,7 +135,8 @@ For a run that isn't complete yet, the proofs don't say that it gets the best pi
 - The route is a best one, compared with trying every route in any direction and around a corner, and no new span passes a solid obstacle (tests/plans.tests).
 - Which crossing an incomplete run follows, when it starts or stops along several (tests/plans.tests).
 - Repeating a drag after some of its ground pieces were cleared lays just those again (tests/repairs.tests).
-- A run joins nothing that it only passes. It bends a line's loose tip, wherever on the line it began, and keeps every other opening in its middle (tests/rules.tests).
+- With joining on, which open ends each cell joins and by which piece, and that the cells along a span are left alone. tests/plans.tests checks whole previews against the plain version.
+- With joining off, a run joins nothing that it only passes. It bends a line's loose tip, wherever on the line it began, and keeps every other opening in its middle (tests/rules.tests).
 - Which movement decides a drag's bend. One move is proved to follow the rule, but the point that it's measured from is only tested, on random paths. So is a flip made before the pointer has left the starting cell, by one example (src/drag.tests).
 - Which piece a removal leaves when several would do, and that it leaves one whenever one would. Which cells it ignores along a crossing, that it leaves alone a piece with no opening along the run, and that a crossing's far end does lose its span. tests/removal_model.tests checks whole previews against a plain version of NOTES.md.
 - The small helpers that the claims share with the code are right, such as those that read a cell or a piece's side. tests/rules.tests and tests/removal_rules.tests check the main rules again, with a separate model of connections.
