@@ -169,8 +169,8 @@ fn opposes(piece: Piece, stop: Stop) -> Bool {
 
 // Whether the piece may be laid at this stop.
 fn suits(board: Board, brush: Brush, need: Need, tip: Side?, may_join: Bool, piece: Piece) -> Bool {
-  can_lay(piece, brush.network)
-    and carries(piece, need)
+  carries(piece, need)
+    and can_lay(piece, brush.network)
     and piece.span == (board.piece_at(need.stop.cell)?.span else need.span)
     and Side.all.all(side => suits_side(board, brush, need.stop, tip, may_join, piece, side))
 }
