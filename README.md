@@ -101,35 +101,38 @@ These hold for every catalog, board and run, in any call that returns.
 - A run lays only catalog pieces of its own network, and only on its own cells. It never builds off the board, or on an obstacle, a fixed piece or another network's piece.
 - A commit lays exactly the preview's ghosts, changes no other cell, and returns the preview's price, which is the total of the ghosts' prices.
 - An up-to-date preview with no blockers is always built. A commit that's refused changes nothing.
-- A committed run is complete: its network's pieces lead along it from end to end, in the direction of the drag. An end with no such piece may lie partway along a crossing that the run goes through. src/complete.stet defines this.
+- A committed run is complete: its network's pieces lead along it from end to end, in the direction of the drag. It may not lead back, even if the run is two-way. The drag may also start or stop partway along a crossing that it goes through, on a cell with no piece of the network. src/complete.stet defines this.
 - A run that's already complete has no ghosts, no blockers and no price, however its crossings overlap and whatever they pass. So repeating a committed drag is free. A drag that stays between a crossing's two ends doesn't count as complete, and builds on the ground.
 - A run's stops are the cells of its two legs, in order.
-- Every blocker is on the run. It says `off_board`, `obstacle` or `other_network` exactly when that's true of its cell, and an end that's off the board always has one.
+- Every blocker is on the run. A blocked cell's reason is `off_board`, `obstacle` or `other_network` exactly when that's true of the cell. An end that's off the board is always blocked.
 - A drag's run goes from the cell that was pressed to the one under the pointer. A bend that's decided stays while the pointer is out of the starting cell, coming back undecides it, and a flip always changes it.
 
 **Joining**
 
 - Joining changes no piece that's off the run. The blockers are exactly those of the same run with joining off, so it never blocks a run that could be built without it.
-- A cell's ghost differs from what it has with joining off only if the new piece connects to a neighbor that the cell wasn't connected to. That's never where a crossing ends, so the same crossings are laid. That a run does join all that it can is only tested.
+- The same crossings are laid as with joining off.
+- Joining gives a cell a different piece only if that piece connects to a new neighbor. The proof would accept the run's own next cell as that neighbor. So it's only tested that the piece joins an open end, and that a run joins all that it can.
 
 **Removing**
 
-- A line that only crosses the drag, coming into one of its cells and going out by sides that the run doesn't use, keeps both connections and their flow. That leaves out a click, and a line that goes straight on to a crossing whose other end is on the run, since that crossing may be taken up. src/crossers.stet defines this.
+- A line that only crosses the drag still runs through that cell, with the same flow. Crossing means coming in and going out by sides that the run doesn't use. There are two exceptions. A click empties its cell. And if the line's next piece is the end of a crossing that leads back onto the run, that piece may be taken up. src/crossers.stet defines this.
 - A removal never connects two pieces that weren't connected.
 - A commit makes exactly the preview's changes, changes no other cell, and returns the preview's refund. That's the total of the cells' refunds, each of which is the old piece's price less the new one's.
 - Only the network's pieces change, and never a fixed one. Each is on the run, or is the far end of a crossing whose near end is taken.
-- A new piece is from the catalog, isn't fixed, and costs no more than the old one. It has only openings that the old one had, and keeps the other connections' openings.
-- A click empties its cell of any such piece. A drag leaves such a piece no opening along the run, unless it stays whole for a line that runs through its other sides. This leaves out the cells between the ends of one of the network's crossings, if one end is on the run.
-- The blockers are exactly the run's ends that are off the board, and then there are no changes, or else the ends that are taken from between a new pair.
+- A piece that's left in place of another is from the catalog, isn't fixed, and costs no more. It has no new openings, and stays open wherever the old one was connected, except on the sides that are taken up.
+- A removal does take up its line. Of the network's pieces that aren't fixed, a click removes the one in its cell. A drag closes each one's openings along the run, unless the piece stays whole for a line that crosses there. The cells between a crossing's ends are left out of this, if the crossing is the network's and has an end on the run.
+- Just two things block a removal, and they always do. One is an end of the run that's off the board, and then there are no changes. The other is taking a crossing's end from between two others, which would then pair up.
 - An up-to-date preview with no blockers is always carried out. A commit that's refused changes nothing.
 
 **Money**
 
-- Laying adds no more to the prices of the board's pieces than it charges, and a removal refunds exactly what it takes from them. So no mix of the two makes money.
+- Laying adds no more to the prices of the board's pieces than it charges, and a removal refunds exactly what it takes from them. So no mix of the two raises a player's money plus the prices of the pieces on the board. A piece that was put down for free with `place` is still refunded in full, unless it's fixed.
 
 ## What's only tested
 
-For a run that isn't complete yet, the proofs don't say that it gets the best pieces, that it uses what's there, or that it's built whenever it could be. The first three items here check that on random catalogs and boards, against a plain version of NOTES.md that makes its own choices.
+For a run that isn't complete yet, the proofs don't say that it gets the best pieces, that it uses what's there, or that it's built whenever it could be. The first three items below check that on random catalogs and boards, against a plain version of NOTES.md that makes its own choices.
+
+Nor do the proofs say whether a run gets one-way or two-way pieces. In a network that has both, a click or a join can get the wrong kind, and the tests don't catch it. REVIEWS.md has the cases.
 
 - Which piece a cell gets when several would do, whether it's blocked, and whether that's for `wrong_way`, `crossing` or `no_piece` (tests/pieces.tests).
 - The route is a best one, compared with trying every route in any direction and around a corner, and no new span passes a solid obstacle (tests/plans.tests).
