@@ -115,7 +115,7 @@ These hold for every catalog, board and run, in any call that returns.
 
 **Removing**
 
-- A line that only crosses the drag still runs through that cell, with the same flow. Crossing means coming in and going out by sides that the run doesn't use. There are two exceptions. A click empties its cell. And if the line's next piece is the end of a crossing that leads back onto the run, that piece may be taken up. src/crossers.stet defines this.
+- A line that only crosses the drag still runs through that cell, with the same flow. That's a line which comes in and goes out by sides that the run doesn't use. There are two exceptions. A click empties its cell. And if the line's next piece is the end of a crossing that leads back onto the run, that piece may be taken up. src/crossers.stet defines this.
 - A removal never connects two pieces that weren't connected.
 - A commit makes exactly the preview's changes, changes no other cell, and returns the preview's refund. That's the total of the cells' refunds, each of which is the old piece's price less the new one's.
 - Only the network's pieces change, and never a fixed one. Each is on the run, or is the far end of a crossing whose near end is taken.
