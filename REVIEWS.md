@@ -32,3 +32,32 @@ Each of these follows a rule in NOTES.md or a gap that README.md names, but coul
 6. **Is rule 7 meant to have an exception?** Take the rows `.│..`, `─┼─┐` and `....`, with a bridge from (1, 2) to (3, 2) whose ramps both open to the north, and no dead end in the catalog. Removing road from (0, 1) to (3, 2) empties both ramps, so the road that crosses at (1, 1) now stops there. README.md names this gap, but NOTES.md says that the rule always holds.
 
 Also noticed: committing a laid run takes time that grows with the square of its crossings, if it goes west. Over 400,000 rivers it took 30 s, against 1.6 s going east. No player's drag is that long. README.md says this only of removals.
+
+## 2027-01-09, at 293840f
+
+The code is the same as in the review above, so its two bugs and six questions are still open.
+
+**Tried,** from a caller that isn't committed: networks with two kinds of crossing in one row, two grades of road, pipes with no dead end or crossroads, duplicate pieces, names that aren't ASCII, previews committed after another player's change, flips, drags against a belt and through a depot, a catalog of 6,300 pieces, and the demo. I also made a million random drags and removals. I split each blocked drag in two to see whether it could be built, and cleared each ground piece of each finished line to see whether repeating its drag mends it. The 500,000 repairs with the sample's catalog were all right. A second kind of crossing showed the bug below.
+
+### Bug
+
+**A drag that passes one crossing's end on another crossing's span is blocked, or builds the wrong line.** It happens where the drag starts or stops on bare ground between the ends of the crossing that it only passes, as with two grades of tunnel woven in one row.
+
+The catalog is the sample's, plus a long tunnel for belts. Its entrance `[` is `Piece { name: "long down", network: "belt", price: 9, west: :inlet, east: :outlet, span: Span { kind: "long tunnel", reach: 6, side: :east } }`, and its exit `]` is the same with the span reversed. Both have their rotations. The boards are set with `place`.
+
+- Input: on `→[.▷]→▶`, belt from (0, 0) to (5, 0) is complete, by the long tunnel. Remove the belts at (0, 0) and (5, 0) by clicks, which leaves `.[.▷].▶`, and repeat the drag.
+- Right answer: those two belts again, for 2. README.md says that repeating a drag after some of its ground pieces were cleared lays just those. NOTES.md says that a run always uses a crossing that's already there, unless that leaves more blockers or needs more new spans. Its rule about stopping partway along a crossing is for a drag that goes through one of that crossing's ends, and this line passes under `▷`.
+- What it did: it built a new short tunnel, `▷[▶▷].▶`, for 10, with no blocker. The belt now feeds the other line, and comes out at (6, 0). (5, 0) is still bare, and the same drag is now complete, so repeating it mends nothing.
+- With no room for a new tunnel, it's blocked. On `→[▷].▶`, belt from (0, 0) to (4, 0) should lay one belt at (4, 0), for 1. It has no ghosts, and is blocked as `crossing` at (1, 0), with joining on or off. Yet a drag from (3, 0) to (4, 0) lays that belt, and then the first drag is complete.
+- A drag's start does the same. On `▷.[▶]→`, belt from (1, 0) to (5, 0) should lay one belt at (1, 0), and is blocked as `crossing` at (4, 0).
+- Drags alone can get there, and so can roads. Add a copy of the sample's ramp with the kind "viaduct", a reach of 6 and a price of 60. On `....~.~.....`, lay road from (1, 0) to (10, 0), click (5, 0), and lay road from (0, 0) to (5, 0). Remove (1, 0) by a click, and repeat the first drag. It should lay one dead end, for 8. It's blocked as `obstacle` at (6, 0) and `crossing` at (7, 0), though its own bridge still spans that water.
+
+The tests pass with this bug. tests/repairs.tests never has a second line in the run's row, and the plain version in tests/plans.tests shortens the run in the same way as the package.
+
+### For the owner to decide
+
+1. **Should a belt that's dragged backward, a cell past each end, be blocked?** On `.→→→.`, belt from (4, 0) to (0, 0) builds a tunnel under the old belt, `◀→→→◁`, for 10. That's the route with the fewest blockers, but NOTES.md also says that a belt laid over backward is blocked as `wrong_way`.
+2. **Should an upgrade keep a piece's grade?** Add a paved copy of each road piece to the sample's catalog, at five times the price. A street dragged across a paved straight, worth 50, swaps it for the plain crossroads, worth 25, and refunds nothing. Removing the street then leaves a plain straight. The cheapest piece wins, as NOTES.md says, so no drag can put the paved one back.
+3. **Should a flip in the starting cell depend on a pixel of jitter?** With tiles of 32, press at (16, 16), move to (17, 16), flip, and drag east: the run goes vertically first. Move to (16, 17) instead, and it goes horizontally first. The player sees the same one-cell preview before both flips.
+
+Also noticed: `place` slows with the catalog's size. Loading a million pieces from the end of a catalog of 6,300 took 7 s. A preview of 2,000 cells with that catalog took 70 ms.
