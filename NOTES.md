@@ -1,9 +1,7 @@
 # Notes
 
 ## Open questions
-- **Should joining upgrade a run that's already complete?** The ticket has joining upgrade pieces that carry the run, but rule 4 and SPEC.md say that a complete run changes nothing and costs nothing. The rule is kept, so dragging along a finished street joins none of its depots. The same drag joins them all if it also has a piece to lay.
-- **Does joining bend a loose tip that already carries the run?** It's taken to, as any upgrade does. A run that ends on the last straight of `╶─`, below an open end, leaves `╶┘` and not `╶┴`.
-- **Does a one-way run take two-way sides in order to join?** It's taken not to, since a run's end on bare ground doesn't. So a new one-way street passes a depot if the only tees are two-way.
+None.
 
 ## Rules that must always hold
 1. Laying a run never breaks a connection that I already had, on the ground or across a span.
@@ -12,7 +10,7 @@
 4. Laying a run that's already complete changes nothing and costs nothing, even with joining on.
 5. A run that I've paid for is connected from end to end, in the direction that I dragged.
 6. Nothing is built on an obstacle, on another network's piece or off the board.
-7. A line that only crosses a removal's drag still runs through that cell, with the same flow. A click isn't crossed: it empties its cell.
+7. A line that only crosses a removal's drag still runs through that cell, with the same flow. A click isn't crossed: it empties its cell. And if the line's next piece is the end of a crossing that leads back onto the run, that piece may be taken up.
 8. A removal never connects two pieces that weren't connected.
 9. I get exactly the changes and the refund that a removal's preview showed, with no new piece from outside my catalog, or else nothing changes.
 10. No mix of laying and removing makes money: my money plus the prices of all the pieces on the board never goes up.
@@ -30,7 +28,7 @@
 - If either end of a run is off the board, its preview has just those blockers, and no ghosts.
 - A blocked cell gives the first reason that applies, of `obstacle`, `other_network`, `wrong_way`, `crossing` and `no_piece`.
 - A blocked preview still has ghosts, and a price, for the cells that could be built.
-- A belt that's laid over backward isn't complete. The drag is blocked as `wrong_way`, and changes nothing.
+- A belt that's laid over backward isn't complete. If there's room, the new belt tunnels under the old one, as under anything else in its way. Otherwise the drag is blocked as `wrong_way`, and changes nothing.
 
 **Choosing a piece**
 - A piece that already carries the run is left alone, even a one-way piece under a two-way drag that goes its way. Only joining upgrades it.
@@ -38,7 +36,7 @@
 - The exception is the loose tip of a line: a piece with exactly two openings that's neither fixed nor one end of a crossing. A run that carries on from there bends the tip, and doesn't make a junction, wherever on the line the drag began or ended. So a straight can become a corner, a corner a straight, and either one the end of a crossing.
 - In the middle of a run, a tip's opening needn't be kept if it isn't connected, the run doesn't use it, and the run does use the other one.
 - Where a run starts or ends, a tip's opening needn't be kept if it's the only one that isn't connected and can flow the run's way, and the run doesn't use it.
-- The sides that a two-way run opens are two-way. A one-way run uses two-way sides only if it has to.
+- The sides that a two-way run opens are two-way. A one-way run's piece has two-way sides along the run only if it has to.
 - A run's end on bare ground joins the open ends that face it, if the catalog has a piece for that. With joining off, nowhere else does a spare opening join anything, on the ground or across a span.
 - After that, the piece with the fewest openings wins, then one whose unused openings, old or new, all point along the run, then the cheapest, and then the first in the catalog. So a tee can stand in for a missing corner.
 - A click lays one piece, chosen in the same way.
@@ -49,12 +47,15 @@
 - Joining is an option on a laying preview. It's off unless the game asks for it, and a commit goes by its preview's setting.
 - An open end is an opening of a piece of the run's network, fixed or not. It faces one of the run's cells from a side that the run doesn't use, isn't connected, and isn't a span's side.
 - With joining on, each cell that the run passes on the ground joins the open ends that face it, by the same choice of piece as a run's end on bare ground. So it joins as many as the catalog and the flows allow.
-- That goes for bare cells and for pieces that are already there, even ones that carry the run, unless the whole run is complete. Those are upgraded and priced as usual.
+- That goes for bare cells and for pieces that are already there, even ones that carry the run, unless the whole run is complete. Those are upgraded and priced as usual. So dragging along a finished street joins none of its depots, but the same drag joins them all if it also has a piece to lay.
+- Joining bends a loose tip that already carries the run, as any upgrade does. A run that ends on the last straight of `╶─`, below an open end, leaves `╶┘` and not `╶┴`.
+- A one-way run doesn't take two-way sides in order to join. So a new one-way street passes a depot if the only tees are two-way.
 - A cell that can join none is treated as it is with joining off. So are fixed pieces, the ends of crossings, paired or not, and the cells that the run passes on a span.
 - The route, with its crossings, and the blockers are those of the same run with joining off. So a cell stays blocked even if a piece that joins would fit there.
 
 **Crossings**
 - A route has the fewest blockers, then the least distance in new spans, and then the lowest price. So a junction, or a crossing that's already there, is preferred to a new crossing, and a crossing is never used just to save money.
+- That goes for a one-way run too, so it gets the cheapest kind of crossing, even a two-way one.
 - A run always uses a crossing that's already there, unless that leaves more blockers or needs more new spans. So it keeps to an old bridge even where the water below has gone.
 - A new span is straight, and passes anything but a solid obstacle or an end of its own kind in line with it. Spans of different kinds, or at right angles, don't get in each other's way.
 - A connected pair stays connected if a solid obstacle is put between its ends, and a run can follow it.

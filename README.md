@@ -87,7 +87,10 @@ Each cell on the ground joins as many as the catalog and the flows allow, and a 
 | `Removal` | Previews taking up the line that a run follows, whichever way it flows. Has `changes`, `refund` and `blockers`. Each `Change` has the piece that it `removes`, any that it `leaves`, and its `refund`. A change or a blocker can be off the run, at a crossing's far end. |
 | `removal.commit` | Makes all the changes and returns the refund, or changes nothing. It fails with a `RemovalError`, which is `:blocked` or `:stale` as in laying. |
 
-NOTES.md says how a piece is chosen when several would do, and what a removal leaves.
+NOTES.md says how a piece is chosen when several would do, and what a removal leaves. Two limits follow from that:
+
+- An upgrade doesn't keep a dearer grade of piece. A street that's dragged across a paved road gets the cheapest crossroads, paved or not, and nothing is refunded.
+- A two-way drag that passes a one-way piece leads only one way. The piece is left alone if it goes the drag's way, and nothing in the preview says so.
 
 A preview's time grows with the run's length and the size of the catalog, but not with the board's size or a crossing's reach. In bench/main.stet, a run of 8,191 cells over 1,024 rivers, on a board with a million pieces, takes about 10 ms, with joining on or off. The same holds for a removal's preview, which takes about 3 ms there. Committing one also takes longer the more ends of one kind share a row or a column: about a second to take up 100,000 of them.
 

@@ -157,3 +157,19 @@ test "a run uses a crossing that's there, and doesn't tunnel under its ends" {
   expect shown("..╞....╡..", "road", along, catalog) == "╶─╞....╡─╴"
   expect Preview(board("..╞....╡..", catalog), along, "road").price == 8 + 10 + 10 + 8
 }
+
+test "a belt that's dragged backward tunnels under the old one, if there's room" {
+  along = run((4, 0), (0, 0))
+  expect shown(".→→→.", "belt", along) == "◀→→→◁"
+  expect Preview(board(".→→→→"), along, "belt").blockers.values() == List.filled(4, :wrong_way)
+}
+
+test "a one-way run gets the cheapest kind of crossing, even a two-way one" {
+  (price, kind) = each((50, "bridge"), (30, "tunnel"))
+  span = Span { kind: "tunnel", reach: 3, side: :east }
+  street = Piece { name: "one-way", network: "road", price, west: :inlet, east: :outlet }
+  one_way = [street, Piece { ..street, span }, Piece { ..street, span: span.reversed() }]
+  town = board("..~..", sample.catalog() + one_way)
+  ghosts = Preview(town, run((0, 0), (4, 0)), "road", is_one_way: true).ghosts
+  expect ghosts[cell((1, 0))].piece.span?.kind == kind
+}
