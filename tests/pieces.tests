@@ -90,6 +90,12 @@ fn winner(board: Board, stop: Stop, is_two_way: Bool, joins: Bool, candidates: [
   sideways = spare.filter(side => not used.has(side.opposite()))
 
   var left = copy candidates
+  if used.is_empty() {
+    unwanted: List<Opening> = if is_two_way { [:inlet, :outlet] } else { [:two_way] }
+    wanted = left.filter(piece => Side.all.all(side => not unwanted.has(piece.opening(side))))
+    if not wanted.is_empty() { left = wanted }
+  }
+
   if not is_two_way {
     keep_least(edit left, piece => count_sides(piece, used, :two_way))
   }

@@ -4,8 +4,8 @@
 import random
 import track { Blocker, Board, Cell, Piece, Preview, Run, Side, Span, Stop }
 import ./generators {
-  board_of_crossings, busy_board, crowded_catalog, disturb, long_run, networks, pick, random_run,
-  scatter_beside, size,
+  board_of_crossings, busy_board, crowded_catalog, disturb, long_run, networks, pick, random_cell,
+  random_run, scatter_beside, size,
 }
 import ./links { Link, destination, is_complete, is_laid, links }
 import ./pieces { Choice, choice_at, joined_choice_at }
@@ -194,6 +194,17 @@ test "among open ends, a preview joins those that the notes say" (seed: u32) {
     network = pick(edit rng, networks)
     scatter_beside(edit rng, edit board, run, network)
     check_preview(board, Preview(board, run, network, is_one_way: rng.below(4) == 0))
+  }
+}
+
+test "a click lays the piece that the notes say, whatever is around it" (seed: u32) {
+  var rng = random.new(seed)
+  var board = busy_board(edit rng)
+  for _ in 0..20 {
+    cell = random_cell(edit rng)
+    board.clear(cell)
+    click = Run { start: cell, end: cell }
+    check_preview(board, Preview(board, click, pick(edit rng, networks), rng.below(2) == 0))
   }
 }
 
