@@ -39,7 +39,7 @@ None.
 - The sides that a two-way run opens are two-way. A one-way run's piece has two-way sides along the run only if it has to.
 - A run's end on bare ground joins the open ends that face it, if the catalog has a piece for that. With joining off, nowhere else does a spare opening join anything, on the ground or across a span.
 - After that, the piece with the fewest openings wins, then one whose unused openings, old or new, all point along the run, then the cheapest, and then the first in the catalog. So a tee can stand in for a missing corner.
-- A click lays one piece, chosen in the same way.
+- A click lays one piece, chosen in the same way. A two-way click chooses among the pieces whose openings are all two-way, and a one-way click among those with no two-way opening. If there's no such piece to lay, it chooses among them all.
 - An upgrade costs the new piece's price less the old one's, and never less than nothing.
 - A price is from 0 to 4,294,967,295, so that a total fits in an Int.
 

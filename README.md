@@ -135,11 +135,12 @@ These hold for every catalog, board and run, in any call that returns.
 
 For a run that isn't complete yet, the proofs don't say that it gets the best pieces, that it uses what's there, or that it's built whenever it could be. The first three items below check that on random catalogs and boards, against a plain version of NOTES.md that makes its own choices.
 
-Nor do the proofs say whether a run gets one-way or two-way pieces. In a network that has both, a click or a join can get the wrong kind, and the tests don't catch it. REVIEWS.md has the cases.
+Nor do the proofs say whether a run gets one-way or two-way pieces. In a network that has both, a join can get the wrong kind, and the tests don't catch it. REVIEWS.md has the cases.
 
 - Which piece a cell gets when several would do, whether it's blocked, and whether that's for `wrong_way`, `crossing` or `no_piece` (tests/pieces.tests).
 - The route is a best one, compared with trying every route in any direction and around a corner, and no new span passes a solid obstacle (tests/plans.tests).
 - Which crossing an incomplete run follows, when it starts or stops along several (tests/plans.tests).
+- A click gets a one-way or a two-way piece, as it was asked, whenever the catalog has one (tests/one_way.tests).
 - Repeating a drag after some of its ground pieces were cleared lays just those again (tests/repairs.tests).
 - With joining on, which open ends each cell joins and by which piece, and that the cells along a span are left alone. tests/plans.tests checks whole previews against the plain version.
 - With joining off, a run joins nothing that it only passes. It bends a line's loose tip, wherever on the line it began, and keeps every other opening in its middle (tests/rules.tests).

@@ -233,6 +233,8 @@ fn is_free_end(board: Board, stop: Stop) -> Bool {
 
 // Orders the pieces that suit a stop. The fields are in order of importance, and less is better.
 data Rank {
+  // A click has no sides of its own to be one-way or two-way, so all of the piece's openings count.
+  is_wrong_kind: Bool,
   // Sides that would carry a one-way run both ways.
   two_way_sides: Int,
   // Sides where the piece wouldn't join a neighbor that the run doesn't reach.
@@ -247,6 +249,7 @@ Rank is Ordered
 
 fn rank(board: Board, brush: Brush, stop: Stop, piece: Piece) -> Rank {
   var rank = Rank {
+    is_wrong_kind: false,
     two_way_sides: 0,
     unjoined_sides: 0,
     open_sides: 0,
@@ -256,7 +259,11 @@ fn rank(board: Board, brush: Brush, stop: Stop, piece: Piece) -> Rank {
 
   for side in Side.all {
     opening = piece.opening(side)
-    if opening != :closed { rank.open_sides += 1 }
+    if opening != :closed {
+      rank.open_sides += 1
+      if stop.is_click() and (opening == :two_way) == brush.is_one_way { rank.is_wrong_kind = true }
+    }
+
     if stop.has_side(side) {
       if brush.is_one_way and opening == :two_way { rank.two_way_sides += 1 }
     } else {
