@@ -12,6 +12,18 @@ pub fn one_way_street(price: Int) -> Extra {
   Extra { piece, marks: ">v<^" }
 }
 
+const road = Piece { name: "", network: "road", price: 0, west: :two_way, east: :two_way }
+
+pub const slip_road = Extra {
+  piece: Piece { ..road, name: "slip", price: 14, south: :outlet },
+  marks: "ssss",
+}
+
+pub const link_road = Extra {
+  piece: Piece { ..road, name: "link", price: 8, west: :inlet },
+  marks: "llll",
+}
+
 fn pieces_by_mark(extras: [Extra]) -> List<(Char, Piece)> {
   extras.flat_map(extra => {
     extra.piece.rotations().map(piece => (extra.marks.char_list()[piece.turns], piece))

@@ -2,9 +2,10 @@
 
 import random
 import track { Piece, Preview, Run, Side }
-import ./extras { built_with, one_way_street }
+import ../demo/sample
+import ./extras { board_with, built_with, link_road, one_way_street, slip_road }
 import ./generators { busy_board, networks, pick, random_cell }
-import ./helpers { run }
+import ./helpers { catalog_without, cell, run }
 
 test "a two-way click lays a two-way piece, though a one-way piece is cheaper" {
   click = run((2, 0), (2, 0))
@@ -31,8 +32,8 @@ test "a click lays the kind of piece that was asked for, whenever there's one on
   var rng = random.new(seed)
   var board = busy_board(edit rng)
   for _ in 0..40 {
-    cell = random_cell(edit rng)
-    board.clear(cell)
+    at = random_cell(edit rng)
+    board.clear(at)
     network = pick(edit rng, networks)
     is_one_way = rng.below(2) == 0
     on_sale = board.catalog.filter(piece => {
@@ -42,7 +43,33 @@ test "a click lays the kind of piece that was asked for, whenever there's one on
         and is_all_of_kind(piece, is_one_way)
     })
 
-    preview = Preview(board, Run { start: cell, end: cell }, network, is_one_way, rng.below(2) == 0)
-    expect on_sale.is_empty() or on_sale.has(preview.ghosts[cell].piece)
+    preview = Preview(board, Run { start: at, end: at }, network, is_one_way, rng.below(2) == 0)
+    expect on_sale.is_empty() or on_sale.has(preview.ghosts[at].piece)
   }
+}
+
+// Lays a street from north to south, with joining on, past what's at the left of the middle row.
+fn street_past(picture: Str, missing: [Str] = []) -> (Text, Int) {
+  extras = [slip_road, one_way_street(6)]
+  built_with(picture, extras, "road", run((1, 0), (1, 2)), false, true, catalog_without(missing))
+}
+
+test "a two-way street joins a depot by a two-way side, or not at all" {
+  expect street_past("... D.. ...") == (".╷. D┤. .╵.", 34)
+  expect street_past("... D.. ...", ["tee"]) == (".╷. D┼. .╵.", 41)
+  expect street_past("... D.. ...", ["tee", "crossroads"]) == (".╷. D│. .╵.", 26)
+}
+
+test "a two-way street may join a one-way street by a one-way side" {
+  expect street_past("... <.. ...") == (".╷. <s. .╵.", 30)
+}
+
+test "a two-way run's end joins a two-way road by a two-way side" {
+  expect built_with("╶─...", [link_road], "road", run((2, 0), (4, 0))) == ("╶───╴", 28)
+}
+
+test "a two-way run's end is blocked if it could only join by a one-way side" {
+  town = board_with("D..", [link_road], sample.catalog().filter(piece => piece.is_fixed))
+  expect Preview(town, run((1, 0), (2, 0)), "road").blockers
+    == Map.of_pairs([(cell((1, 0)), :no_piece)])
 }
