@@ -13,6 +13,7 @@ import ./piece { Piece, Price }
 import ./plans { all_met, has_need, is_met, is_plan, meets_need, met_plan_is_path }
 import ./route { route }
 import ./trim { trim }
+import ./two_way { is_two_way_run, narrows_nothing }
 
 // A piece that a run would lay.
 pub data Ghost { piece: Piece, replaces: Piece?, price: Price }
@@ -201,6 +202,11 @@ CommitError is Shown {
 pub fn Preview.commit(self, edit board: Board) -> Int fails CommitError {
   // No connection is broken, or changes its flow.
   claim keeps_connections(old board, board)
+
+  // A two-way run never meets a two-way opening with a new one-way side.
+  claim if succeeds and is_two_way_run(board.catalog, @network, @is_one_way) {
+    narrows_nothing(old board, board)
+  }
 
   // A run that's paid for is connected from end to end, in the direction that it was dragged.
   claim if succeeds { is_complete(board, @network, @run) }

@@ -149,8 +149,11 @@ fn has_fair_sides(board: Board, stop: Stop, is_two_way: Bool, joins: Bool, piece
       piece.opening(side) == before
     } else if used_sides(stop).has(side) {
       not is_two_way or piece.opening(side) == :two_way
+    } else if would_link(board, stop, side, piece) {
+      faced = board.piece_at(stop.cell.toward(side))?.opening(side.opposite())
+      joins and not (is_two_way and faced == :two_way and piece.opening(side) != :two_way)
     } else {
-      joins or not would_link(board, stop, side, piece)
+      true
     }
   })
 }

@@ -36,6 +36,7 @@ fn check_drag(
   expect is_complete(board, network, run)
   for link in links(board).difference(links(before)) { expect was_asked_for(preview, link) }
   check_matches(preview, before, board)
+  check_two_way_stays_so(preview, before, board)
 
   // The whole run is now complete, and so is nearly any part of it.
   for stop in run.stops() {
@@ -58,6 +59,32 @@ fn was_asked_for(preview: Preview, link: Link) -> Bool {
   }
 
   cells.has(link.from) and cells.has(link.to) or ends.has(run.start) or ends.has(run.end)
+}
+
+// Where a two-way run opens a side that meets a two-way opening, traffic can go both ways.
+fn check_two_way_stays_so(preview: Preview, before: Board, after: Board) {
+  has_two_way = before.catalog.any(piece => {
+    piece.network == preview.network
+      and not piece.is_fixed
+      and Side.all.any(side => piece.opening(side) == :two_way)
+  })
+
+  if preview.is_one_way or not has_two_way { return }
+  for from in after.occupied_cells() {
+    for side in Side.all {
+      to = destination(after, from, side) else continue
+      if destination(after, to, side.opposite()) == from { continue }
+      ends = [(from, side), (to, side.opposite())]
+      if ends.all(((cell, facing)) => after.piece_at(cell)?.opening(facing) != :two_way) {
+        continue
+      }
+
+      for (cell, facing) in ends {
+        opening = after.piece_at(cell)?.opening(facing)
+        expect opening == :two_way or opening == before.piece_at(cell)?.opening(facing)
+      }
+    }
+  }
 }
 
 fn check_matches(preview: Preview, before: Board, after: Board) {
