@@ -15,6 +15,7 @@ None.
 9. I get exactly the changes and the refund that a removal's preview showed, with no new piece from outside my catalog, or else nothing changes.
 10. No mix of laying and removing makes money: my money plus the prices of all the pieces on the board never goes up.
 11. Joining changes no piece that's off my run, and never blocks a run that I could build without it.
+12. A two-way run never meets a two-way opening with a new one-way side.
 
 ## Other rules
 
@@ -36,8 +37,10 @@ None.
 - The exception is the loose tip of a line: a piece with exactly two openings that's neither fixed nor one end of a crossing. A run that carries on from there bends the tip, and doesn't make a junction, wherever on the line the drag began or ended. So a straight can become a corner, a corner a straight, and either one the end of a crossing.
 - In the middle of a run, a tip's opening needn't be kept if it isn't connected, the run doesn't use it, and the run does use the other one.
 - Where a run starts or ends, a tip's opening needn't be kept if it's the only one that isn't connected and can flow the run's way, and the run doesn't use it.
-- The sides that a two-way run opens are two-way. A one-way run's piece has two-way sides along the run only if it has to.
+- A run is one-way if the game asks for that, or if its network has no two-way pieces to lay. So a belt can still feed a fixed machine that has a two-way side.
+- The sides that a two-way run opens along itself are two-way. A one-way run's piece has two-way sides along the run only if it has to.
 - A run's end on bare ground joins the open ends that face it, if the catalog has a piece for that. With joining off, nowhere else does a spare opening join anything, on the ground or across a span.
+- A two-way run joins a two-way open end only by a two-way side, at its ends and with joining on. If no piece does that, the end stays unjoined, and a cell where no other piece fits is blocked as `no_piece`. A one-way open end may be joined by either kind of side.
 - After that, the piece with the fewest openings wins, then one whose unused openings, old or new, all point along the run, then the cheapest, and then the first in the catalog. So a tee can stand in for a missing corner.
 - A click lays one piece, chosen in the same way. A two-way click chooses among the pieces whose openings are all two-way, and a one-way click among those with no two-way opening. If there's no such piece to lay, it chooses among them all.
 - An upgrade costs the new piece's price less the old one's, and never less than nothing.

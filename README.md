@@ -101,6 +101,7 @@ These hold for every catalog, board and run, in any call that returns.
 **Laying,** with joining on or off
 
 - A commit never breaks a connection or changes its flow, on the ground or across a span. src/connections.stet defines a connection, and `connection` and `partner` find exactly those.
+- A two-way run never meets a two-way opening with a new one-way side, on the ground or across a span. A run is two-way unless it's asked not to be, or its network has no two-way pieces to lay. src/two_way.stet defines this.
 - A run lays only catalog pieces of its own network, and only on its own cells. It never builds off the board, or on an obstacle, a fixed piece or another network's piece.
 - A commit lays exactly the preview's ghosts, changes no other cell, and returns the preview's price, which is the total of the ghosts' prices.
 - An up-to-date preview with no blockers is always built. A commit that's refused changes nothing.
@@ -134,8 +135,6 @@ These hold for every catalog, board and run, in any call that returns.
 ## What's only tested
 
 For a run that isn't complete yet, the proofs don't say that it gets the best pieces, that it uses what's there, or that it's built whenever it could be. The first three items below check that on random catalogs and boards, against a plain version of NOTES.md that makes its own choices.
-
-Nor do the proofs say whether a run gets one-way or two-way pieces. In a network that has both, a join can get the wrong kind, and the tests don't catch it. REVIEWS.md has the cases.
 
 - Which piece a cell gets when several would do, whether it's blocked, and whether that's for `wrong_way`, `crossing` or `no_piece` (tests/pieces.tests).
 - The route is a best one, compared with trying every route in any direction and around a corner, and no new span passes a solid obstacle (tests/plans.tests).

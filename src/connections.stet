@@ -6,7 +6,11 @@ import ./piece { Piece, Span }
 
 // Whether the piece at `from` is connected, by this side, to the piece at `to`.
 pub spec fn is_connected(board: Board, from: Cell, side: Side, to: Cell) -> Bool {
-  near = board.piece_at(from) else return false
+  board.piece_at(from) is some(near) and would_connect(board, near, from, side, to)
+}
+
+// The same, if this piece stood at `from`.
+pub spec fn would_connect(board: Board, near: Piece, from: Cell, side: Side, to: Cell) -> Bool {
   far = board.piece_at(to) else return false
   back = side.opposite()
   near.network == far.network

@@ -5,6 +5,7 @@ import ./connections { is_harmless, is_joiner }
 import ./grid { Cell, Side, Stop }
 import ./piece { Opening, Piece, Price, Span }
 import ./plans { cuts_nothing, is_met, meets_need }
+import ./two_way { is_two_way_run, opens_fairly }
 
 // Why a cell prevents building.
 pub table Blocker | message: Str {
@@ -37,6 +38,9 @@ internal type Fit = keep | lay(Size) | blocked(Blocker)
 
 // A network with no two-way pieces to lay, such as belts, is one-way without being asked.
 internal fn Brush.new(catalog: [Piece], network: Str, is_one_way: Bool) -> Brush {
+  claim result.network == network
+    and result.is_one_way != is_two_way_run(catalog, network, is_one_way)
+
   has_two_way = catalog.any(piece => can_lay(piece, network) and is_two_way(piece))
   Brush { network, is_one_way: is_one_way or not has_two_way }
 }
@@ -47,6 +51,10 @@ internal fn fit(board: Board, brush: Brush, need: Need) -> Fit {
       and can_lay(piece, brush.network)
       and is_harmless(board, need.stop.cell, piece)
       and meets_need(piece, brush.network, need)
+  }
+
+  claim if result is :lay(index) and not brush.is_one_way and board.has(need.stop.cell) {
+    board.catalog.get(index) is some(piece) and opens_fairly(board, need.stop, piece)
   }
 
   claim if result is :blocked(blocker) and board.has(need.stop.cell) {
@@ -84,6 +92,10 @@ internal fn fit_joining(board: Board, brush: Brush, need: Need) -> Fit {
       and can_lay(piece, brush.network)
       and is_harmless(board, need.stop.cell, piece)
       and meets_need(piece, brush.network, need)
+  }
+
+  claim if result is :lay(index) and not brush.is_one_way and board.has(need.stop.cell) {
+    board.catalog.get(index) is some(piece) and opens_fairly(board, need.stop, piece)
   }
 
   claim if fit(board, brush, need) returns off {
@@ -190,7 +202,14 @@ fn suits_side(
 
   // Unless it's asked to, a spare opening mustn't join a line that the player only dragged past.
   if piece.spans_toward(side) { return board.partner_for(stop.cell, piece) is none }
-  may_join or not board.would_join(stop.cell, side, piece)
+  if not board.would_join(stop.cell, side, piece) { return true }
+
+  // A two-way run only joins a two-way open end by a two-way side.
+  may_join and (brush.is_one_way or opening == :two_way or not faces_two_way(board, stop, side))
+}
+
+fn faces_two_way(board: Board, stop: Stop, side: Side) -> Bool {
+  board.piece_at(stop.cell.toward(side))?.opening(side.opposite()) == :two_way
 }
 
 // Returns the opening that the piece which is there now has on this side, if it's open.

@@ -13,7 +13,7 @@ import ./piece { Piece, Price }
 import ./plans { all_met, has_need, is_met, is_plan, meets_need, met_plan_is_path }
 import ./route { route }
 import ./trim { trim }
-import ./two_way { is_two_way_run, narrows_nothing }
+import ./two_way { fair_plan_narrows_nothing, is_two_way_run, narrows_nothing, opens_fairly }
 
 // A piece that a run would lay.
 pub data Ghost { piece: Piece, replaces: Piece?, price: Price }
@@ -78,6 +78,13 @@ pub fn Preview.new(
     }
   }
 
+  claim every after: Board {
+    if is_two_way_run(board.catalog, network, is_one_way)
+        and is_built(board, result.ghosts, after) {
+      narrows_nothing(board, after)
+    }
+  }
+
   // Whatever the setting, the preview follows the same route, and only joining departs from `fit`.
   spec asked = Brush(board.catalog, network, is_one_way)
   spec planned = route(board, asked, trim(board, asked, run).stops())
@@ -132,6 +139,7 @@ pub fn Preview.new(
       follows(board, preview, needs[done].stop.cell, fit(board, brush, needs[done]))
     }
 
+    invariant every done in 0..at { is_fair(board, brush, preview.ghosts, needs[done]) }
     invariant preview.price == 0
     invariant if all_met(board, network, needs) {
       preview.can_build() and preview.ghosts.is_empty()
@@ -159,6 +167,14 @@ pub fn Preview.new(
     }
   } by {
     ghosts_complete_run(board, network, run, part, needs, preview.ghosts, after)
+  }
+
+  prove every after: Board {
+    if not brush.is_one_way and is_built(board, preview.ghosts, after) {
+      narrows_nothing(board, after)
+    }
+  } by {
+    fair_plan_narrows_nothing(board, after, network, part, needs)
   }
 
   for _, ghost in preview.ghosts { preview.price += ghost.price }

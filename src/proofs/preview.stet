@@ -11,6 +11,13 @@ spec fn is_answered(board: Board, network: Str, ghosts: Map<Cell, Ghost>, need: 
   }
 }
 
+// Whether a two-way run's ghost for this need adds no one-way side that could meet a two-way one.
+spec fn is_fair(board: Board, brush: Brush, ghosts: Map<Cell, Ghost>, need: Need) -> Bool {
+  if not brush.is_one_way and ghosts.get(need.stop.cell) is some(ghost) {
+    opens_fairly(board, need.stop, ghost.piece)
+  }
+}
+
 proof fn ghosts_complete_run(
   board: Board,
   network: Str,
