@@ -1,6 +1,6 @@
 // Pieces that the sample's catalog lacks, and pictures that can show them.
 
-import track { Board, Piece, Preview, Run }
+import track { Board, Piece, Preview, Run, Span }
 import ../demo/sample
 import ./helpers { board, cell }
 
@@ -22,6 +22,23 @@ pub const slip_road = Extra {
 pub const link_road = Extra {
   piece: Piece { ..road, name: "link", price: 8, west: :inlet },
   marks: "llll",
+}
+
+pub fn long_tunnel() -> List<Extra> {
+  span = Span { kind: "long tunnel", reach: 6, side: :east }
+  down = Piece { name: "long down", network: "belt", price: 9, west: :inlet, east: :outlet, span }
+  up = Piece { ..down, name: "long up", span: span.reversed() }
+  [Extra { piece: down, marks: "[[[[" }, Extra { piece: up, marks: "]]]]" }]
+}
+
+pub const viaduct = Extra {
+  piece: Piece {
+    ..road,
+    name: "viaduct",
+    price: 60,
+    span: Span { kind: "viaduct", reach: 6, side: :east },
+  },
+  marks: "(∩)∪",
 }
 
 fn pieces_by_mark(extras: [Extra]) -> List<(Char, Piece)> {
