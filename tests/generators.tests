@@ -145,6 +145,32 @@ pub fn board_of_crossings(edit rng: random.Rng, run: Run) -> Board {
   board
 }
 
+// A row of road with crossings of three kinds, which are often woven together. Some are one-way,
+// and some have an end that can't be reached from the ground.
+pub fn woven_row(edit rng: random.Rng) -> Board {
+  street = Piece { name: "one-way", network: "road", price: 5, west: :inlet, east: :outlet }
+  kinds = ["viaduct", "ferry", "subway"].map(kind => {
+    span = Span { kind, reach: 2 + rng.below(5), side: :east }
+    (west, east) = pick(edit rng, [(Opening.two_way, Opening.two_way), (:inlet, :outlet)])
+    near = Piece { ..street, name: kind, price: rng.below(50), west, east, span }
+    [near, Piece { ..near, span: span.reversed() }, Piece { ..near, west: :closed }]
+  })
+
+  ends = kinds.flat_map(pieces => pieces.flat_map(piece => piece.rotations()))
+  var board = Board(size + 2, 1, sample.catalog() + street.rotations() + ends)
+  var cells = List.filled_by(board.width, x => Cell { x, y: 0 })
+  rng.shuffle(edit cells)
+  disturb(edit rng, edit board, cells[0])
+  for at in 0..2 + rng.below(2) {
+    (from, to) = (cells[2 * at + 1], cells[2 * at + 2])
+    turns = if from.x < to.x { 0 } else { 2 }
+    board.place(from, kinds[at][if rng.below(6) == 0 { 2 } else { 0 }].rotations()[turns])
+    board.place(to, kinds[at][1].rotations()[turns])
+  }
+
+  board
+}
+
 // Ends of one kind of crossing. Some are junctions too, or fixed, and each has plainer versions.
 fn odd_ends(edit rng: random.Rng, network: Str) -> List<Piece> {
   span = Span { kind: "viaduct", reach: 2 + rng.below(4), side: :east }

@@ -5,7 +5,7 @@ import random
 import track { Blocker, Board, Cell, Piece, Preview, Run, Side, Span, Stop }
 import ./generators {
   board_of_crossings, busy_board, crowded_catalog, disturb, long_run, networks, pick, random_cell,
-  random_run, scatter_beside, size,
+  random_run, scatter_beside, size, woven_row,
 }
 import ./links { Link, destination, is_complete, is_laid, links }
 import ./pieces { Choice, choice_at, joined_choice_at }
@@ -41,7 +41,7 @@ fn Plan.cost(self, board: Board) -> (Int, Int, Int) {
   (@blockers().size, @distance_spanned, @price(board))
 }
 
-fn Plan.work(self) -> (Int, Int) { (@blockers().size, @pieces().size) }
+fn Plan.work(self) -> (Int, Int, Int) { (@blockers().size, @distance_spanned, @pieces().size) }
 
 // Lists the crossings that could be built from the first of these stops to the last.
 fn crossings(board: Board, request: Request, stops: [Stop]) -> List<Plan> {
@@ -102,9 +102,26 @@ fn Plan.then(self, next: Plan) -> Plan {
   }
 }
 
+// Lists the crossings that are already there and that a run can use, by their ends' positions.
+fn old_crossings(board: Board, request: Request, stops: [Stop]) -> List<(Int, Int)> {
+  var found = List<(Int, Int)>()
+  for near, stop in stops {
+    side = stop.exit else continue
+    to = destination(board, stop.cell, side) else continue
+    far = stops.find_where(each => each.cell == to) else continue
+    if crossings(board, request, stops[near..=far]).any(plan => plan.distance_spanned == 0) {
+      found.push((near, far))
+    }
+  }
+
+  found
+}
+
 // Lists what may be left of the run, without the parts that start or stop along a crossing.
-fn parts_to_build(board: Board, network: Str, run: Run) -> List<Run> {
-  cells = run.stops().map(stop => stop.cell)
+fn parts_to_build(board: Board, request: Request, run: Run) -> List<Run> {
+  network = request.network
+  stops = run.stops()
+  cells = stops.map(stop => stop.cell)
   last = cells.size - 1
   var landings = List<Int>(), takeoffs = List<Int>()
   for link in links(board).filter(link => is_laid(board, network, link.from)) {
@@ -121,13 +138,26 @@ fn parts_to_build(board: Board, network: Str, run: Run) -> List<Run> {
     }
   }
 
-  // An end is only built on the ground if it has no crossing that the rest of the run can reach.
+  // An end is only built on the ground if it has no crossing that the rest of the run can reach, or
+  // if it's bare and the run can pass each such crossing's end on another.
+  is_start_bare = not board.occupied_cells().has(run.start)
+  is_end_bare = not board.occupied_cells().has(run.end)
   var parts = List<Run>()
   for from in landings + [0] {
     for to in takeoffs + [last] {
       if from > to { continue }
-      if from == 0 and landings.any(landing => landing <= to) { continue }
-      if to == last and takeoffs.any(takeoff => takeoff >= from) { continue }
+      passable = old_crossings(board, request, stops[from..=to]).flat_map(((near, far)) => {
+        List.filled_by(far - near - 1, step => from + near + 1 + step)
+      })
+
+      if from == 0 and landings.any(at => at <= to and not (is_start_bare and passable.has(at))) {
+        continue
+      }
+
+      if to == last and takeoffs.any(at => at >= from and not (is_end_bare and passable.has(at))) {
+        continue
+      }
+
       parts.push(Run { ..run, start: cells[from], end: cells[to] })
     }
   }
@@ -156,8 +186,8 @@ fn outcome_of(preview: Preview) -> Outcome {
 // Checks a preview that has joining off, and then the same one with it on.
 fn check_preview(board: Board, preview: Preview) {
   request = Request { network: preview.network, is_one_way: preview.is_one_way }
-  by_part = parts_to_build(board, preview.network, preview.run)
-    .map(part => best_plans(board, request, part))
+  by_part =
+    parts_to_build(board, request, preview.run).map(part => best_plans(board, request, part))
 
   // Whichever of its best plans another part gets, the one that's followed leaves no more work.
   most_work =
@@ -215,6 +245,18 @@ test "among overlapping crossings, a drag follows those that leave the least to 
   for start in line.stops() {
     for end in line.stops() {
       check_preview(board, Preview(board, Run { ..line, start: start.cell, end: end.cell }, "road"))
+    }
+  }
+}
+
+test "among woven crossings, a drag is read in the way that leaves the least to do" (seed: u32) {
+  var rng = random.new(seed)
+  board = woven_row(edit rng)
+  is_one_way = rng.below(2) == 0
+  for from in 0..board.width {
+    for to in 0..board.width {
+      run = Run { start: Cell { x: from, y: 0 }, end: Cell { x: to, y: 0 } }
+      check_preview(board, Preview(board, run, "road", is_one_way))
     }
   }
 }

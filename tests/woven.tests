@@ -1,8 +1,12 @@
 // Drags along a row that has two kinds of crossing, woven together.
 
-import track { Preview, Removal }
+import random
+import track { Board, Preview, Removal, Run }
 import ./extras { board_with, built_with, long_tunnel, viaduct }
+import ./generators { board_of_crossings, long_run, woven_row }
 import ./helpers { cell, run }
+import ./links { destination }
+import ./pieces { choice_at }
 
 test "a belt passes one tunnel's end in another, to start or stop on the ground above the first" {
   (before, from, to, after, price) = each(
@@ -29,4 +33,51 @@ test "repeating a drag mends a road whose bridge is woven with a viaduct" {
   expect repair.can_build() and repair.price == 8
   expect repair.ghosts.keys() == [cell((1, 0))]
   expect repair.ghosts[cell((1, 0))].piece == board_with("╶", []).piece_at(cell((0, 0)))
+}
+
+// Whether ground pieces and the crossings that are already there can connect the run's first cell
+// to its last. This knows nothing of how a drag is read, or of which route is best.
+fn can_connect(board: Board, along: Run, is_one_way: Bool) -> Bool {
+  stops = along.stops()
+  var reached = Set.of([0])
+  for at, stop in stops {
+    if not reached.has(at) { continue }
+    if choice_at(board, "road", is_one_way, stop, none) is not :blocked(_) { reached.add(at + 1) }
+
+    span = board.piece_at(stop.cell)?.span else continue
+    to = destination(board, stop.cell, span.side) else continue
+    landing = stops.find_where(each => each.cell == to) else continue
+    if landing > at
+        and choice_at(board, "road", is_one_way, stop, span) is not :blocked(_)
+        and choice_at(board, "road", is_one_way, stops[landing], span.reversed())
+          is not :blocked(_) {
+      reached.add(landing + 1)
+    }
+  }
+
+  reached.has(stops.size)
+}
+
+// Tries each drag from one of the line's cells to another.
+fn check_old_crossings_are_enough(board: Board, line: Run, is_one_way: Bool) {
+  for start in line.stops() {
+    for end in line.stops() {
+      along = Run { ..line, start: start.cell, end: end.cell }
+      if not can_connect(board, along, is_one_way) { continue }
+      for is_joining in [false, true] {
+        preview = Preview(board, along, "road", is_one_way, is_joining)
+        expect preview.can_build()
+        for _, ghost in preview.ghosts { expect ghost.piece.span == ghost.replaces?.span }
+      }
+    }
+  }
+}
+
+test "a drag that needs no new crossing gets none, and isn't blocked" (seed: u32) {
+  var rng = random.new(seed)
+  row = woven_row(edit rng)
+  check_old_crossings_are_enough(row, run((0, 0), (row.width - 1, 0)), rng.below(2) == 0)
+
+  line = long_run(edit rng)
+  check_old_crossings_are_enough(board_of_crossings(edit rng, line), line, false)
 }
