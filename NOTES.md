@@ -16,6 +16,7 @@ None.
 10. No mix of laying and removing makes money: my money plus the prices of all the pieces on the board never goes up.
 11. Joining changes no piece that's off my run, and never blocks a run that I could build without it.
 12. A two-way run never meets a two-way opening with a new one-way side.
+13. If ground pieces and the crossings that are already there can connect my drag's first cell to its last, it isn't blocked and gets no new crossing.
 
 ## Other rules
 
@@ -63,7 +64,9 @@ None.
 - A new span is straight, and passes anything but a solid obstacle or an end of its own kind in line with it. Spans of different kinds, or at right angles, don't get in each other's way.
 - A connected pair stays connected if a solid obstacle is put between its ends, and a run can follow it.
 - An end pairs with the nearest end of the same network, kind and reach in line with it, if that faces back. A lone end is paired again by a run that goes through it.
-- A drag that goes through one end of a crossing, and starts or stops partway along it, counts that part as complete, unless that cell has a piece of the run's network. If several crossings overlap there, it follows the one that leaves the fewest blockers, and then the fewest pieces to lay. The same goes if it starts along one crossing and stops along another, and the first passes over the way onto the second.
+- A drag that goes through one end of a crossing, and starts or stops partway along it, counts that part as complete, unless that cell has a piece of the run's network. If several crossings overlap there, it may follow any of them. If it starts along one crossing and stops along another, and the first passes over the way onto the second, it may follow either.
+- If that cell is bare, the drag may mean the ground there instead, provided that it can pass each such end on another crossing that's already there. That crossing has both of its ends on the run, and the run can go in at one and out at the other. The route to that ground is then chosen like any other.
+- Wherever a drag has several readings, it takes the one with the fewest blockers, then the least distance in new spans, and then the fewest pieces to lay. In a tie, it follows a crossing rather than passing its end.
 - A drag that stays between a crossing's ends means the ground below. So it's charged for a second road there, or is blocked by the water, and one that stops where another road passes under the bridge is blocked.
 
 **Removing**

@@ -138,7 +138,8 @@ For a run that isn't complete yet, the proofs don't say that it gets the best pi
 
 - Which piece a cell gets when several would do, whether it's blocked, and whether that's for `wrong_way`, `crossing` or `no_piece` (tests/pieces.tests).
 - The route is a best one, compared with trying every route in any direction and around a corner, and no new span passes a solid obstacle (tests/plans.tests).
-- Which crossing an incomplete run follows, when it starts or stops along several (tests/plans.tests).
+- Which crossing an incomplete run follows when it starts or stops along several, and when it means the ground below instead (tests/plans.tests).
+- If ground pieces and the crossings that are already there can connect a drag's first cell to its last, it isn't blocked and gets no new crossing (tests/woven.tests).
 - A click gets a one-way or a two-way piece, as it was asked, whenever the catalog has one (tests/one_way.tests).
 - Repeating a drag after some of its ground pieces were cleared lays just those again (tests/repairs.tests).
 - With joining on, which open ends each cell joins and by which piece, and that the cells along a span are left alone. tests/plans.tests checks whole previews against the plain version.

@@ -1,27 +1,31 @@
 // A drag may start or stop partway along a crossing that's already there. That part of it is
-// complete, and isn't a request to build on the ground below.
+// complete, and isn't a request to build on the ground below, unless another crossing leads there.
 
 part proofs/trim
 
 import ./board { Board }
 import ./complete { direction, is_complete, is_joined, is_main_part, is_spanned, leads }
-import ./fit { Brush, fit }
+import ./connections { is_connected }
+import ./fit { Brush, Need, fit }
 import ./grid { Cell, Run, Side, Stop, cell_has_stop, straight_between, stop_is_on_run }
-import ./plans { all_met, is_met, met_plan_is_path }
+import ./plans { all_met, is_met, is_plan, is_step, met_plan_is_path }
 import ./route { route }
 
-// Shortens the run to the end of any such crossing that it passes through. Crossings of different
-// kinds can overlap, and then it follows those that leave the least to do.
+// Chooses the part of the run that the drag means. Crossings of different kinds can overlap, and
+// then it takes the reading that leaves the least to do. In a tie, it keeps to a crossing.
 internal fn trim(board: Board, brush: Brush, run: Run) -> Run {
   claim is_main_part(board, brush.network, run, result)
   claim if is_complete(board, brush.network, run) { is_joined(board, brush.network, result) }
 
-  choices = trimmings(board, brush.network, run)
+  var choices = trimmings(board, brush.network, run)
+  if choices.size > 1 { choices.retain(choice => is_reading(board, brush, choice)) }
   if choices is [only] { return only }
-  choices.min_by(choice => work_left(board, brush, choice)) else panic("there's always a choice")
+  choices.min_by(choice => {
+    (work_left(board, brush, choice), ends_in_way(board, brush.network, choice).size)
+  }) else panic("there's always a choice")
 }
 
-// Lists each way of shortening the run.
+// Lists each way of shortening the run, and then the whole run.
 fn trimmings(board: Board, network: Str, run: Run) -> List<Run> {
   claim every choice in result { is_main_part(board, network, run, choice) }
 
@@ -33,8 +37,18 @@ fn trimmings(board: Board, network: Str, run: Run) -> List<Run> {
 
   proof trims_combine(board, network, run)
   starts = trim_start(board, network, run)
-  var choices = starts.flat_map(choice => trim_end(board, network, choice))
-  prove every choice in choices { is_main_part(board, network, run, choice) }
+  var choices = List<Run>()
+  for at, half in starts {
+    invariant every choice in choices { is_main_part(board, network, run, choice) }
+    invariant every done in starts[..at] {
+      choices.has(done) and every end: Cell {
+        if can_end_at(board, network, done, end) { choices.has(Run { ..done, end }) }
+      }
+    }
+
+    choices.append(trim_end(board, network, half))
+  }
+
   prove every part: Run {
     if is_main_part(board, network, run, part) and is_joined(board, network, part) {
       choices.has(part)
@@ -43,32 +57,16 @@ fn trimmings(board: Board, network: Str, run: Run) -> List<Run> {
     spec half = Run { ..run, start: part.start }
     joined_part_is_choice(board, network, run, part)
     prove starts.has(half)
-    prove trim_end(board, network, half).has(Run { ..half, end: part.end })
-  }
-
-  spec first = choices
-  if starts == [run] { return choices }
-
-  // The start's crossing may pass over the way onto the end's, and then either can be followed.
-  for shorter in trim_end(board, network, run) {
-    invariant every each in choices { is_main_part(board, network, run, each) }
-    invariant every each in first { choices.has(each) }
-
-    for choice in trim_start(board, network, shorter) {
-      invariant every each in choices { is_main_part(board, network, run, each) }
-      invariant every each in first { choices.has(each) }
-
-      choices.push_unique(choice)
-    }
+    prove choices.has(Run { ..half, end: part.end })
   }
 
   choices
 }
 
-// Lists the run from the far end of each crossing that it starts along, or else the whole run.
+// Lists the run from the far end of each crossing that it starts along, and then the whole run.
 fn trim_start(board: Board, network: Str, run: Run) -> List<Run> {
   claim every choice in result { is_start_choice(board, network, run, choice) }
-  claim if board.piece_at(run.start)?.network == network { result.has(run) }
+  claim result.has(run)
   claim every start: Cell {
     if can_start_at(board, network, run, start) { result.has(Run { ..run, start }) }
   }
@@ -85,13 +83,13 @@ fn trim_start(board: Board, network: Str, run: Run) -> List<Run> {
     prove landings.has(stops[run.position(start)])
   }
 
-  if landings.is_empty() { [run] } else { landings.map(stop => Run { ..run, start: stop.cell }) }
+  landings.map(stop => Run { ..run, start: stop.cell }) + [run]
 }
 
-// Lists the run up to the near end of each crossing that it stops along, or else the whole run.
+// Lists the run up to the near end of each crossing that it stops along, and then the whole run.
 fn trim_end(board: Board, network: Str, run: Run) -> List<Run> {
   claim every choice in result { is_end_choice(board, network, run, choice) }
-  claim if board.piece_at(run.end)?.network == network { result.has(run) }
+  claim result.has(run)
   claim every end: Cell {
     if can_end_at(board, network, run, end) { result.has(Run { ..run, end }) }
   }
@@ -108,7 +106,41 @@ fn trim_end(board: Board, network: Str, run: Run) -> List<Run> {
     prove takeoffs.has(stops[run.position(end)])
   }
 
-  if takeoffs.is_empty() { [run] } else { takeoffs.map(stop => Run { ..run, end: stop.cell }) }
+  takeoffs.map(stop => Run { ..run, end: stop.cell }) + [run]
+}
+
+// Whether a drag may mean this run. If it starts or stops under a crossing, that has to be on bare
+// ground, and it has to be able to pass that crossing's end on another one.
+fn is_reading(board: Board, brush: Brush, run: Run) -> Bool {
+  claim if is_joined(board, brush.network, run) { result }
+
+  stops = run.stops()
+  ends_in_way(board, brush.network, run).all(((ground, end)) => {
+    board.piece_at(ground) is none
+      and board.obstacle_at(ground) is none
+      and stops.any(stop => can_cross(board, brush, stops, stop, end))
+  })
+}
+
+// Lists the crossings that the run starts or stops under, each as that cell and the end that's on
+// the run.
+fn ends_in_way(board: Board, network: Str, run: Run) -> List<(Cell, Cell)> {
+  claim if is_joined(board, network, run) { result.is_empty() }
+
+  starts = trim_start(board, network, run).map(part => (run.start, part.start))
+  ends = trim_end(board, network, run).map(part => (run.end, part.end))
+  (starts + ends).filter(((ground, end)) => ground != end)
+}
+
+// Whether the run can get past the cell on a crossing that already leaves from this stop.
+fn can_cross(board: Board, brush: Brush, stops: [Stop], takeoff: Stop, cell: Cell) -> Bool {
+  takeoff.exit is some(side)
+    and far_end(board, brush.network, takeoff.cell, side) is some(far)
+    and cell.is_between(takeoff.cell, far)
+    and stops.first_where(stop => stop.cell == far) is some(landing)
+    and [takeoff, landing].all(stop => {
+      fit(board, brush, Need { stop, span: board.piece_at(stop.cell)?.span }) is not :blocked(_)
+    })
 }
 
 // Whether the run comes in to this stop by a crossing that passes its start.
@@ -135,18 +167,41 @@ fn takes_off_before(board: Board, network: Str, end: Cell, stop: Stop) -> Bool {
     and flows(board, stop.cell, landing)
 }
 
-// Counts the run's blockers, and then the pieces that it would lay.
-fn work_left(board: Board, brush: Brush, run: Run) -> (Int, Int) {
-  claim result.0 >= 0 and result.1 >= 0
-  claim (result == (0, 0)) == is_joined(board, brush.network, run)
+// Counts the run's blockers, its distance in new spans, and the pieces that it would lay.
+fn work_left(board: Board, brush: Brush, run: Run) -> (Int, Int, Int) {
+  claim result.0 >= 0 and result.1 >= 0 and result.2 >= 0
+  claim (result == (0, 0, 0)) == is_joined(board, brush.network, run)
 
   needs = route(board, brush, run.stops())
   prove if all_met(board, brush.network, needs) { is_joined(board, brush.network, run) } by {
     met_plan_is_path(board, board, brush.network, run, needs)
   }
 
+  proof met_plan_has_no_new_span(board, brush.network, run, needs)
   fits = needs.map(need => fit(board, brush, need))
-  (fits.count(each => each is :blocked(_)), fits.count(each => each is :lay(_)))
+  (
+    fits.count(each => each is :blocked(_)),
+    distance_in_new_spans(board, needs),
+    fits.count(each => each is :lay(_)),
+  )
+}
+
+fn distance_in_new_spans(board: Board, needs: [Need]) -> Int {
+  claim result >= 0
+  claim if every at in 1..needs.size { is_old_step(board, needs[at - 1], needs[at]) } {
+    result == 0
+  }
+
+  var total = 0
+  for at in 1..needs.size {
+    (near, to) = (needs[at - 1], needs[at].stop.cell)
+    from = near.stop.cell
+    if near.span is some(span) and span.side == near.stop.exit and board.partner(from) != to {
+      total += (to.x - from.x).abs() + (to.y - from.y).abs()
+    }
+  }
+
+  total
 }
 
 // Returns where a crossing of the network leads from this side of the cell.

@@ -81,3 +81,19 @@ test "a drag that needs no new crossing gets none, and isn't blocked" (seed: u32
   line = long_run(edit rng)
   check_old_crossings_are_enough(board_of_crossings(edit rng, line), line, false)
 }
+
+test "a drag that's complete along a tunnel stays so, though it could reach the ground above it" {
+  before = "▷[▶▷].▶"
+  expect built_with(before, long_tunnel(), "belt", run((0, 0), (5, 0))) == (before, 0)
+}
+
+test "a drag doesn't build a new crossing to get past the end of one that it stops along" {
+  town = board_with("..╞~.╡", [viaduct])
+  expect Preview(town, run((0, 0), (4, 0)), "road").ghosts.keys() == [cell((0, 0)), cell((1, 0))]
+}
+
+test "a drag that starts or stops on water between a tunnel's ends doesn't mean that cell" {
+  (row, from, to, blocked) = each(("→[▷]~▶", 0, 4, 1), ("▷~[▶]→", 1, 5, 4))
+  preview = Preview(board_with(row, long_tunnel()), run((from, 0), (to, 0)), "belt")
+  expect preview.blockers == Map.of_pairs([(cell((blocked, 0)), :crossing)])
+}
