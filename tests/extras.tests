@@ -65,7 +65,7 @@ pub fn board_with(picture: Str, extras: [Extra], catalog: [Piece] = sample.catal
   town
 }
 
-fn picture_of(take town: Board, extras: [Extra]) -> Text {
+pub fn picture_of(take town: Board, extras: [Extra]) -> Text {
   var marks = Map<Int, Char>()
   for at in town.occupied_cells() {
     (mark, _) =

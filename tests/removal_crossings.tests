@@ -2,6 +2,7 @@
 
 import track { Piece, Removal, Run, Span }
 import ../demo/sample
+import ./extras { board_with, long_tunnel, picture_of }
 import ./helpers { board, cell, removed, run }
 
 test "a belt that turns above a tunnel is left alone" {
@@ -25,6 +26,22 @@ test "a bridge goes with the road that leads to it, or with a click on one end" 
 test "a drag between a bridge's ends takes up the road below, and one across a ramp nothing" {
   expect removed("╞╶─╴╡", "road", run((1, 0), (3, 0))) == ("╞...╡", 26)
   expect removed(".... ╞~~╡ ....", "road", run((0, 0), (0, 2))) == (".... ╞~~╡ ....", 0)
+}
+
+test "a drag that starts or stops partway along a bridge leaves the road below" {
+  x = each(2, 3)
+  along = each(run((x, 0), (6, 0)), run((6, 0), (x, 0)))
+  expect removed("╶╞~╶╴╡╴", "road", along) == ("╶╴~╶╴..", 80)
+  expect removed("╶╞~╶╴╡╴", "road", run((3, 0), (4, 0))) == ("╶╞~..╡╴", 16)
+}
+
+test "along woven tunnels, a drag ignores what it would pass in either direction" {
+  (before, from, to, after, refund) =
+    each(("→[▷]→▶", 0, 4, "..▷..▶", 20), ("[.▷].▶", 1, 4, "[.▷].▶", 0))
+  var town = board_with(before, long_tunnel())
+  along = each(run((from, 0), (to, 0)), run((to, 0), (from, 0)))
+  expect Removal(town, along, "belt").commit(edit town) == refund
+  expect picture_of(town, long_tunnel()) == after
 }
 
 test "a drag that turns off a bridge ignores only the cells between its ends" {
