@@ -3,7 +3,9 @@
 
 import random
 import track { Board, Cell, Change, Piece, Removal, Run, Side, Span }
-import ./generators { busy_board, lane_of_ends, networks, pick, random_removal }
+import ./generators {
+  board_of_crossings, busy_board, lane_of_ends, long_run, networks, pick, random_removal,
+}
 import ./links { destination, links }
 
 // Returns the cell that's connected to this one by this side, whichever way it flows.
@@ -69,18 +71,31 @@ fn left_in(board: Board, network: Str, cell: Cell, lost: [Side]) -> Piece? {
   none
 }
 
+// Lists the cells that are ignored on the way through these, in this order.
+fn ignored_along(board: Board, network: Str, cells: [Cell]) -> List<Cell> {
+  var ignored = List<Cell>()
+  for at, cell in cells {
+    if ignored.has(cell) { continue }
+    piece = board.piece_at(cell) else continue
+    far = other_end(board, cell) else continue
+    if piece.network == network
+        and piece.span is some(span)
+        and cells.get(at + 1) == cell.toward(span.side) {
+      ignored += cells_between(cell, far)
+    }
+  }
+
+  ignored
+}
+
 fn lost_sides(board: Board, run: Run, network: Str) -> Map<Cell, List<Side>> {
-  var lost = Map<Cell, List<Side>>(), ignored = List<Cell>()
+  cells = run.stops().map(stop => stop.cell)
+  ignored = ignored_along(board, network, cells) + ignored_along(board, network, cells.reversed())
+  var lost = Map<Cell, List<Side>>()
   for stop in run.stops() {
     if ignored.has(stop.cell) { continue }
     lost[stop.cell] =
       Side.all.filter(side => run.start == run.end or stop.entry == side or stop.exit == side)
-
-    piece = board.piece_at(stop.cell) else continue
-    far = other_end(board, stop.cell) else continue
-    if piece.network == network and piece.span?.side == stop.exit {
-      ignored += cells_between(stop.cell, far)
-    }
   }
 
   for cell, sides in copy lost {
@@ -142,6 +157,18 @@ test "so is each removal along a lane that's full of ends" (seed: u32) {
   for start in cells {
     for end in cells {
       run = Run { start, end }
+      expect Removal(board, run, "road") == expected_removal(board, run, "road")
+    }
+  }
+}
+
+test "so is each removal along a line of overlapping crossings" (seed: u32) {
+  var rng = random.new(seed)
+  line = long_run(edit rng)
+  board = board_of_crossings(edit rng, line)
+  for start in line.stops() {
+    for end in line.stops() {
+      run = Run { ..line, start: start.cell, end: end.cell }
       expect Removal(board, run, "road") == expected_removal(board, run, "road")
     }
   }

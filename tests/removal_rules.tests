@@ -1,8 +1,11 @@
 // Checks what must always hold of removing, as a player lays and removes at random.
 
 import random
-import track { Board, Cell, Preview, Removal, Run, Side }
-import ./generators { busy_board, lane_of_ends, networks, pick, random_removal, random_run, size }
+import track { Bend, Board, Cell, Preview, Removal, Run, Side }
+import ./generators {
+  board_of_crossings, busy_board, lane_of_ends, long_run, networks, pick, random_removal,
+  random_run, size,
+}
 import ./links { Link, destination, links }
 
 // The prices of all the pieces on the board.
@@ -98,6 +101,33 @@ test "every removal along a lane that's full of ends keeps the rules" (seed: u32
     for end in lane.occupied_cells() {
       var board = copy lane
       _ = checked_removal(edit board, Run { start, end }, "road")
+    }
+  }
+}
+
+fn check_either_end_will_do(board: Board, run: Run, network: Str) {
+  bend: Bend = if run.bend == :horizontal_first { :vertical_first } else { :horizontal_first }
+  back = Run { start: run.end, end: run.start, bend }
+  expect back.stops().map(stop => stop.cell) == run.stops().map(stop => stop.cell).reversed()
+  expect Removal { ..Removal(board, back, network), run } == Removal(board, run, network)
+}
+
+test "a removal is the same from either end of its cells" (seed: u32) {
+  var rng = random.new(seed)
+  board = busy_board(edit rng)
+  for _ in 0..40 {
+    check_either_end_will_do(board, random_removal(edit rng), pick(edit rng, networks))
+  }
+}
+
+test "so is each removal along a line of overlapping crossings" (seed: u32) {
+  var rng = random.new(seed)
+  line = long_run(edit rng)
+  board = board_of_crossings(edit rng, line)
+  stops = line.stops()
+  for at, start in stops {
+    for end in stops[at..] {
+      check_either_end_will_do(board, Run { ..line, start: start.cell, end: end.cell }, "road")
     }
   }
 }
