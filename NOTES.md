@@ -17,6 +17,7 @@ None.
 11. Joining changes no piece that's off my run, and never blocks a run that I could build without it.
 12. A two-way run never meets a two-way opening with a new one-way side.
 13. If ground pieces and the crossings that are already there can connect my drag's first cell to its last, it isn't blocked and gets no new crossing.
+14. A removal takes up the same pieces, for the same refund, whichever end of its cells I drag from.
 
 ## Other rules
 
@@ -77,6 +78,7 @@ None.
   2. Otherwise it gets a catalog piece of the network that keeps them all, isn't fixed, and costs no more than the old one. That has only openings that the old one had and doesn't lose, each with the same flow, and each with the same span or lack of one. It has no span but the old one's, on a side that isn't lost. The fewest openings wins, then the cheapest, and then the first in the catalog.
   3. If there's no such piece, the old one stays as it is, provided that it takes in at one of its other connections and gives out at a different one. That goes by its own openings, so a two-way side does both. Otherwise the cell is emptied.
 - Where the drag leaves an end of a connected crossing by its span's side, it ignores the cells between that crossing's ends. An end that's ignored makes it ignore nothing more. Nor does another network's crossing, so removing road along a belt's tunnel takes up the road that lies above it.
+- A removal also ignores each cell that the same drag reversed would ignore in that way. Each direction is worked out by itself, so where crossings overlap there may be nothing left to take up. A drag that stays between a crossing's ends means the ground below.
 - When one end of a connected crossing is emptied, or gets a piece with no span, the other end loses the opening on its span's side too, even if it's off the run or ignored. What's left there is chosen in the same way.
 - An end isn't judged again once its other end has gone because of it. Say that a tunnel's exit also takes in from the side, and loses its outlet. It's emptied if no piece keeps both inlets, even if one would keep the side inlet alone.
 - A cell's refund is the old piece's price, less that of any new one.

@@ -68,10 +68,7 @@ pub fn Drag.flip(edit self) {
   claim @run().bend != (old self).run().bend and @bend is not none
   claim @run().start == (old self).run().start and @run().end == (old self).run().end
 
-  @bend = match @run().bend {
-    :horizontal_first => :vertical_first
-    :vertical_first => :horizontal_first
-  }
+  @bend = @run().bend.flipped()
 }
 
 pub fn Drag.run(self) -> Run {

@@ -162,31 +162,23 @@ fn changes_along(board: Board, run: Run, network: Str) -> Map<Cell, Change> {
   changes
 }
 
-// Lists the run's stops by their cells, without those that it passes on one of the network's spans.
+// Lists the run's stops by their cells, without those that a drag from either end would pass on one
+// of the network's spans.
 fn followed_stops(board: Board, run: Run, network: Str) -> Map<Cell, Stop> {
   claim every cell, stop in result { stop.cell == cell and run.has_stop(stop) }
   claim every cell: Cell {
     if run.covers(cell) { result.has(cell) or is_spanned(board, run, network, cell) }
   }
 
-  var followed = Map<Cell, Stop>(), crossing: (Cell, Cell)? = none
+  ignored = passed_cells(board, run, network).union(passed_cells(board, run.reversed(), network))
+  var followed = Map<Cell, Stop>()
   stops = run.stops()
   for at, stop in stops {
-    invariant if crossing is some((near, far)) {
-      run.covers(near) and board.piece_at(near)?.network == network and is_pair(board, near, far)
-    }
-
     invariant every done in 0..at {
-      followed.has(stops[done].cell) or is_spanned(board, run, network, stops[done].cell)
+      followed.has(stops[done].cell) or ignored.has(stops[done].cell)
     }
 
-    if crossing is some((near, far)) and stop.cell.is_between(near, far) { continue }
-    followed[stop.cell] = stop
-
-    piece = board.piece_at(stop.cell) else continue
-    if piece.network == network and stop.exit is some(side) and piece.spans_toward(side) {
-      crossing = board.partner(stop.cell).map(far => (stop.cell, far))
-    }
+    if not ignored.has(stop.cell) { followed[stop.cell] = stop }
   }
 
   prove every cell: Cell {
@@ -196,6 +188,31 @@ fn followed_stops(board: Board, run: Run, network: Str) -> Map<Cell, Stop> {
   }
 
   followed
+}
+
+// Finds the cells that the run passes on the network's spans, going from its start to its end. An
+// end that's passed leads nowhere.
+fn passed_cells(board: Board, run: Run, network: Str) -> Set<Cell> {
+  claim every cell in result { is_spanned(board, run, network, cell) }
+
+  var passed = Set<Cell>(), crossing: (Cell, Cell)? = none
+  for stop in run.stops() {
+    invariant if crossing is some((near, far)) {
+      run.covers(near) and board.piece_at(near)?.network == network and is_pair(board, near, far)
+    }
+
+    if crossing is some((near, far)) and stop.cell.is_between(near, far) {
+      passed.add(stop.cell)
+      continue
+    }
+
+    piece = board.piece_at(stop.cell) else continue
+    if piece.network == network and stop.exit is some(side) and piece.spans_toward(side) {
+      crossing = board.partner(stop.cell).map(far => (stop.cell, far))
+    }
+  }
+
+  passed
 }
 
 // If the change takes one end of a connected crossing, the other end loses its span's side, just as

@@ -63,7 +63,9 @@ fn with_road_tunnels() -> List<Piece> {
 
 test "an ignored end goes with its other end, and makes the drag ignore nothing more" {
   expect removed("╞▷╡─▶", "road", run((0, 0), (3, 0)), with_road_tunnels()) == (".▷..▶", 90)
-  expect removed("╞▷╡─▶", "road", run((0, 0), (4, 0)), with_road_tunnels()) == (".....", 100)
+
+  // The way back from the tunnel's exit passes the road and the ramp, so they're ignored too.
+  expect removed("╞▷╡─▶", "road", run((0, 0), (4, 0)), with_road_tunnels()) == ("..╶─.", 82)
 }
 
 test "a fixed end stays when its other end goes" {
