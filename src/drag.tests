@@ -47,6 +47,20 @@ test "a flip outlasts movement even before the pointer has left the starting cel
   expect drag.run().bend == :vertical_first
 }
 
+test "one flip in the starting cell gives vertical first, however the pointer has jittered" {
+  var drag = dragged([(16, 16)], 32)
+  if each(true, false) {
+    (x, y) = each((16, 17), (17, 16))
+    drag.move_to(Point { x, y })
+  }
+
+  flips = each(1, 0, 2)
+  for _ in 0..flips { drag.flip() }
+  drag.move_to(Point { x: 100, y: 20 })
+  drag.move_to(Point { x: 140, y: 90 })
+  expect drag.run().bend == if flips == 1 { :vertical_first } else { :horizontal_first }
+}
+
 expect dragged([(-1, -33)], 32).run().start == Cell { x: -1, y: -2 }
 
 test "a run goes from the press to the pointer" (pressed: Point, moves: List<Point>) {
