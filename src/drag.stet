@@ -67,11 +67,15 @@ pub fn Drag.move_to(edit self, pointer: Point) {
 pub fn Drag.flip(edit self) {
   claim @run().bend != (old self).run().bend and @bend is not none
   claim @run().start == (old self).run().start and @run().end == (old self).run().end
+  claim if old @bend is none and @run().end == @run().start { @run().bend == :vertical_first }
 
   @bend = @run().bend.flipped()
 }
 
 pub fn Drag.run(self) -> Run {
+  // A one-cell preview doesn't show the bend, so there it mustn't depend on the pointer.
+  claim if @bend is none and result.end == result.start { result.bend == :horizontal_first }
+
   Run { start: @start, end: @end(), bend: @bend else @likeliest_bend() }
 }
 

@@ -76,6 +76,7 @@ test "a run goes from the press to the pointer" (pressed: Point, moves: List<Poi
 fn expected_bend(path: [Point], tile_size: Int) -> Bend {
   last_home = path.find_last_where(point => is_same_tile(point, path[0], tile_size))
     else panic("a path starts with its press")
+  if last_home == path.size - 1 { return :horizontal_first }
 
   // Once a decided drag has come back, only what follows its last visit counts.
   is_restarted = first_clear_move(path[..=last_home], tile_size) is not none
