@@ -26,8 +26,8 @@ None.
 - All of a piece's sides are joined to each other. So a crossing is always a pair, and there's no one-cell piece in which two lines pass without meeting.
 
 **Drags**
-- A movement decides the bend once it has left the starting cell, is at least half a tile long, and isn't exactly diagonal. Until then the longer direction goes first, or the horizontal one in a tie.
-- A flip decides the bend too, even before the pointer has left the starting cell. Once a decided drag has come back to that cell, each move inside it undecides the bend, and the next movement is measured from the last point there.
+- A movement decides the bend once it has left the starting cell, is at least half a tile long, and isn't exactly diagonal. Until then the horizontal direction goes first while the pointer is in the starting cell. Outside it, the longer direction does, or the horizontal one in a tie.
+- A flip decides the bend too, even before the pointer has left the starting cell. So one flip of an undecided drag there always gives vertical first. Once a decided drag has come back to that cell, each move inside it undecides the bend, and the next movement is measured from the last point there.
 - If either end of a run is off the board, its preview has just those blockers, and no ghosts.
 - A blocked cell gives the first reason that applies, of `obstacle`, `other_network`, `wrong_way`, `crossing` and `no_piece`.
 - A blocked preview still has ghosts, and a price, for the cells that could be built.

@@ -109,7 +109,7 @@ These hold for every catalog, board and run, in any call that returns.
 - A run that's already complete has no ghosts, no blockers and no price, however its crossings overlap and whatever they pass. So repeating a committed drag is free. A drag that stays between a crossing's two ends doesn't count as complete, and builds on the ground.
 - A run's stops are the cells of its two legs, in order.
 - Every blocker is on the run. A blocked cell's reason is `off_board`, `obstacle` or `other_network` exactly when that's true of the cell. An end that's off the board is always blocked.
-- A drag's run goes from the cell that was pressed to the one under the pointer. A bend that's decided stays while the pointer is out of the starting cell, coming back undecides it, and a flip always changes it.
+- A drag's run goes from the cell that was pressed to the one under the pointer. A bend that's decided stays while the pointer is out of the starting cell, coming back undecides it, and a flip always changes it. While the pointer is in the starting cell and the bend is undecided, it's horizontal first, so one flip there gives vertical first.
 
 **Joining**
 
@@ -144,7 +144,7 @@ For a run that isn't complete yet, the proofs don't say that it gets the best pi
 - Repeating a drag after some of its ground pieces were cleared lays just those again (tests/repairs.tests).
 - With joining on, which open ends each cell joins and by which piece, and that the cells along a span are left alone. tests/plans.tests checks whole previews against the plain version.
 - With joining off, a run joins nothing that it only passes. It bends a line's loose tip, wherever on the line it began, and keeps every other opening in its middle (tests/rules.tests).
-- Which movement decides a drag's bend. One move is proved to follow the rule, but the point that it's measured from is only tested, on random paths. So is a flip made before the pointer has left the starting cell, by one example (src/drag.tests).
+- Which movement decides a drag's bend. One move is proved to follow the rule, but the point that it's measured from is only tested, on random paths. That a flip outlasts movement inside the starting cell is only tested too, by one example (src/drag.tests).
 - Which piece a removal leaves when several would do, and that it leaves one whenever one would. Which cells it ignores along a crossing, that it leaves alone a piece with no opening along the run, and that a crossing's far end does lose its span. tests/removal_model.tests checks whole previews against a plain version of NOTES.md.
 - A removal takes up the same pieces, for the same refund, from either end of its cells (tests/removal_rules.tests).
 - The small helpers that the claims share with the code are right, such as those that read a cell or a piece's side. tests/rules.tests and tests/removal_rules.tests check the main rules again, with a separate model of connections.

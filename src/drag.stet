@@ -90,7 +90,7 @@ fn Drag.has_moved_clearly(self) -> Bool {
 
 fn Drag.likeliest_bend(self) -> Bend {
   (across, down) = @travel()
-  if down > across { :vertical_first } else { :horizontal_first }
+  if @end() != @start and down > across { :vertical_first } else { :horizontal_first }
 }
 
 // The distance between two Ints may not fit in one.
