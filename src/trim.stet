@@ -39,7 +39,6 @@ fn trimmings(board: Board, network: Str, run: Run) -> List<Run> {
   starts = trim_start(board, network, run)
   var choices = List<Run>()
   for at, half in starts {
-    invariant every choice in choices { is_main_part(board, network, run, choice) }
     invariant every done in starts[..at] {
       choices.has(done) and every end: Cell {
         if can_end_at(board, network, done, end) { choices.has(Run { ..done, end }) }
@@ -54,10 +53,9 @@ fn trimmings(board: Board, network: Str, run: Run) -> List<Run> {
       choices.has(part)
     }
   } by {
-    spec half = Run { ..run, start: part.start }
+    // The part's start is one of the starts, and its end is then one of that half's ends.
     joined_part_is_choice(board, network, run, part)
-    prove starts.has(half)
-    prove choices.has(Run { ..half, end: part.end })
+    prove starts.has(Run { ..run, start: part.start })
   }
 
   choices

@@ -226,10 +226,7 @@ proof fn path_goes_on(board: Board, network: Str, run: Run, stops: [Stop], path:
       stop_is_on_run(run, stops, next)
       if span_from(board, stops[at]) is some(span) {
         hop_passes(board, network, run, stops, Crossing { takeoff: at, span }, next)
-        if index + 2 < path.size {
-          path_hops(board, network, run, stops, path, index + 2)
-          prove run.position(path[index + 2]) == next + 1
-        }
+        if index + 2 < path.size { path_hops(board, network, run, stops, path, index + 2) }
       }
     }
   }

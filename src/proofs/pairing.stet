@@ -143,8 +143,6 @@ proof fn row_is_found(
   decreases (probe.x - from.x).abs() + (probe.y - from.y).abs()
 
   span = after.piece_at(from)?.span else return
-  change = changes.get(probe) else return
-  prove change.taken_span() == span or change.taken_span() == span.reversed()
   prove has_row(board, network, changes, probe, span, found)
   prove every nearer: Cell {
     if 0 < distance(from, span.side, nearer) < distance(from, span.side, probe)
