@@ -73,6 +73,29 @@ test "a long drag takes time in proportion to its length, whatever is in its way
   expect preview.ghosts.size + preview.blockers.size <= long
 }
 
+test "a long drag that has four readings takes time in proportion to its length" {
+  catalog = catalog_with_reach(1 << 40)
+  bridge = catalog.filter(piece => piece.name == "ramp")
+  viaduct = bridge.map(piece => {
+    Piece { ..piece, span: piece.span.map(span => Span { ..span, kind: "viaduct" }) }
+  })
+
+  // It starts and stops under a bridge, and a viaduct passes over each bridge's inner end.
+  var town = Board(long, 1, catalog + viaduct)
+  for (ramps, from, to) in [
+    (bridge, 0, 3),
+    (viaduct, 2, 4),
+    (viaduct, long - 5, long - 3),
+    (bridge, long - 4, long - 1),
+  ] {
+    town.place(cell((from, 0)), ramps[0])
+    town.place(cell((to, 0)), ramps[2])
+  }
+
+  preview = Preview(town, run((1, 0), (long - 2, 0)), "road")
+  expect preview.can_build() and preview.ghosts.size == long - 8
+}
+
 test "a long street joins the depots along it in time that's in proportion to its length" {
   side = 1 << 40
   var town = Board(side, side, catalog_with_reach(side))

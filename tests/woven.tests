@@ -97,3 +97,8 @@ test "a drag that starts or stops on water between a tunnel's ends doesn't mean 
   preview = Preview(board_with(row, long_tunnel()), run((from, 0), (to, 0)), "belt")
   expect preview.blockers == Map.of_pairs([(cell((blocked, 0)), :crossing)])
 }
+
+test "if the ground leaves as much to do, a drag keeps to the tunnel that it stops along" {
+  preview = Preview(board_with("[.▷]#.▶", long_tunnel()), run((0, 0), (5, 0)), "belt")
+  expect preview.blockers.keys() == [cell((0, 0))] and preview.ghosts.keys() == [cell((1, 0))]
+}
