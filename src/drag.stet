@@ -69,7 +69,10 @@ pub fn Drag.flip(edit self) {
   claim @run().start == (old self).run().start and @run().end == (old self).run().end
   claim if old @bend is none and @run().end == @run().start { @run().bend == :vertical_first }
 
-  @bend = @run().bend.flipped()
+  @bend = match @run().bend {
+    :horizontal_first => :vertical_first
+    :vertical_first => :horizontal_first
+  }
 }
 
 pub fn Drag.run(self) -> Run {

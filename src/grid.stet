@@ -33,20 +33,8 @@ internal fn Cell.is_between(self, a: Cell, b: Cell) -> Bool {
 
 pub type Bend = horizontal_first | vertical_first
 
-internal table Bend.flipped(self) -> Bend {
-  :horizontal_first => :vertical_first
-  :vertical_first   => :horizontal_first
-}
-
 // A line of cells with at most one corner. One-way pieces flow from its start to its end.
 pub data Run { start: Cell, end: Cell, bend: Bend = :horizontal_first }
-
-// Returns the run that goes through the same cells the other way.
-internal fn Run.reversed(self) -> Run {
-  claim every cell: Cell { result.covers(cell) == @covers(cell) }
-
-  Run { start: @end, end: @start, bend: @bend.flipped() }
-}
 
 // One cell of a run, and the sides that the run comes in and goes out by. The first stop has no
 // entry, and the last has no exit.

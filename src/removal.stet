@@ -170,15 +170,16 @@ fn followed_stops(board: Board, run: Run, network: Str) -> Map<Cell, Stop> {
     if run.covers(cell) { result.has(cell) or is_spanned(board, run, network, cell) }
   }
 
-  ignored = passed_cells(board, run, network).union(passed_cells(board, run.reversed(), network))
-  var followed = Map<Cell, Stop>()
   stops = run.stops()
+  forward = passed_stops(board, run, network, stops, is_backward: false)
+  backward = passed_stops(board, run, network, stops, is_backward: true)
+  var followed = Map<Cell, Stop>()
   for at, stop in stops {
     invariant every done in 0..at {
-      followed.has(stops[done].cell) or ignored.has(stops[done].cell)
+      followed.has(stops[done].cell) or is_spanned(board, run, network, stops[done].cell)
     }
 
-    if not ignored.has(stop.cell) { followed[stop.cell] = stop }
+    if not forward[at] and not backward[at] { followed[stop.cell] = stop }
   }
 
   prove every cell: Cell {
@@ -190,24 +191,37 @@ fn followed_stops(board: Board, run: Run, network: Str) -> Map<Cell, Stop> {
   followed
 }
 
-// Finds the cells that the run passes on the network's spans, going from its start to its end. An
+// Says of each stop whether a drag in this direction passes it on one of the network's spans. An
 // end that's passed leads nowhere.
-fn passed_cells(board: Board, run: Run, network: Str) -> Set<Cell> {
-  claim every cell in result { is_spanned(board, run, network, cell) }
+fn passed_stops(
+  board: Board,
+  run: Run,
+  network: Str,
+  stops: [Stop],
+  is_backward: Bool,
+) -> List<Bool> {
+  proved require every stop in stops { run.covers(stop.cell) }
 
-  var passed = Set<Cell>(), crossing: (Cell, Cell)? = none
-  for stop in run.stops() {
+  claim result.size == stops.size and every at, is_passed in result {
+    if is_passed { is_spanned(board, run, network, stops[at].cell) }
+  }
+
+  var passed = List.filled(stops.size, false), crossing: (Cell, Cell)? = none
+  for step in 0..stops.size {
     invariant if crossing is some((near, far)) {
       run.covers(near) and board.piece_at(near)?.network == network and is_pair(board, near, far)
     }
 
+    at = if is_backward { stops.size - 1 - step } else { step }
+    stop = stops[at]
     if crossing is some((near, far)) and stop.cell.is_between(near, far) {
-      passed.add(stop.cell)
+      passed[at] = true
       continue
     }
 
     piece = board.piece_at(stop.cell) else continue
-    if piece.network == network and stop.exit is some(side) and piece.spans_toward(side) {
+    onward = if is_backward { stop.entry } else { stop.exit }
+    if piece.network == network and onward is some(side) and piece.spans_toward(side) {
       crossing = board.partner(stop.cell).map(far => (stop.cell, far))
     }
   }
