@@ -101,7 +101,7 @@ These hold for every catalog, board and run, in any call that returns.
 **Laying,** with joining on or off
 
 - A commit never breaks a connection or changes its flow, on the ground or across a span. src/connections.stet defines a connection, and `connection` and `partner` find exactly those.
-- A two-way run never meets a two-way opening with a new one-way side, on the ground or across a span. A run is two-way unless it's asked not to be, or its network has no two-way pieces to lay. src/two_way.stet defines this.
+- A two-way run never meets a two-way opening with a new one-way side, on the ground or across a span. A one-way side that an upgrade keeps isn't new. A run is two-way unless it's asked not to be, or its network has no two-way pieces to lay. src/two_way.stet defines this.
 - A run lays only catalog pieces of its own network, and only on its own cells. It never builds off the board, or on an obstacle, a fixed piece or another network's piece.
 - A commit lays exactly the preview's ghosts, changes no other cell, and returns the preview's price, which is the total of the ghosts' prices.
 - An up-to-date preview with no blockers is always built. A commit that's refused changes nothing.
