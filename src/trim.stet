@@ -55,7 +55,6 @@ fn trimmings(board: Board, network: Str, run: Run) -> List<Run> {
   } by {
     // The part's start is one of the starts, and its end is then one of that half's ends.
     joined_part_is_choice(board, network, run, part)
-    prove starts.has(Run { ..run, start: part.start })
   }
 
   choices
