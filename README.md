@@ -92,7 +92,7 @@ NOTES.md says how a piece is chosen when several would do, and what a removal le
 - An upgrade doesn't keep a dearer grade of piece. A street that's dragged across a paved road gets the cheapest crossroads, paved or not, and nothing is refunded.
 - A two-way drag that passes a one-way piece leads only one way. The piece is left alone if it goes the drag's way, and nothing in the preview says so.
 
-A preview's time grows with the run's length and the size of the catalog, but not with the board's size or a crossing's reach. In bench/main.stet, a run of 8,191 cells over 1,024 rivers, on a board with a million pieces, takes about 10 ms, with joining on or off. The same holds for a removal's preview, which takes about 3 ms there. Committing one also takes longer the more ends of one kind share a row or a column: about a second to take up 100,000 of them.
+A preview's time grows with the run's length and the size of the catalog, but not with the board's size or a crossing's reach. In bench/main.stet, a run of 8,191 cells over 1,024 rivers, on a board with a million pieces, takes about 10 ms, with joining on or off. The same holds for a removal's preview, which takes about 3 ms there. Committing one also takes longer the more ends of one kind share a row or a column: about a second to take up 100,000 of them. Committing a westward run with very many crossings is slow too, since its time grows with the square of their number.
 
 ## What's proved
 
