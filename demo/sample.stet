@@ -7,8 +7,11 @@ const belt = Piece { name: "belt", network: "belt", price: 1, west: :inlet, east
 const tunnel = Span { kind: "tunnel", reach: 3, side: :east }
 const bridge = Span { kind: "bridge", reach: 4, side: :east }
 
-// Each piece, and the character that shows each of its rotations.
-const designs: List<(Piece, Text)> = [
+// A piece, and the mark that shows each of its rotations. Any piece with that name gets those
+// marks.
+pub type Design = (Piece, Text)
+
+pub const designs: List<Design> = [
   (Piece { ..road, name: "dead end", price: 8 }, "╶╷╴╵"),
   (Piece { ..road, name: "straight", price: 10, west: :two_way }, "─│"),
   (Piece { ..road, name: "corner", price: 12, south: :two_way }, "┌┐┘└"),
@@ -37,20 +40,22 @@ const designs: List<(Piece, Text)> = [
 
 pub fn catalog() -> List<Piece> { designs.flat_map(((piece, _)) => piece.rotations()) }
 
-// Returns none for a piece that isn't one of the sample's.
-fn glyph_of(piece: Piece) -> Char? {
-  (_, glyphs) = try designs.first_where(((design, _)) => design.name == piece.name)
-  glyphs.char_list()[piece.turns]
+// Returns none for a piece that's neither the sample's nor one of the extras.
+fn glyph_of(piece: Piece, extras: [Design]) -> Char? {
+  all = designs + extras
+  (_, marks) = try all.first_where(((design, _)) => design.name == piece.name)
+  marks.char_list()[piece.turns]
 }
 
-fn glyph(piece: Piece) -> Char {
-  glyph_of(piece) else panic("{piece.name} isn't a sample piece")
+fn glyph(piece: Piece, extras: [Design]) -> Char {
+  glyph_of(piece, extras) else panic("{piece.name} has no design")
 }
 
 pub data UnknownMark { mark: Char }
 
 // In a picture, "." is bare ground, "~" is water, which can be spanned, and "#" is solid rock.
-pub fn board_from(picture: Str, pieces: [Piece] = catalog()) -> Board {
+// `extras` gives the marks of any pieces that aren't the sample's.
+pub fn board_from(picture: Str, pieces: [Piece] = catalog(), extras: [Design] = []) -> Board {
   rows = picture.lines().map(row => row.char_list())
   var board = Board(rows.map(row => row.size).max() else 0, rows.size, pieces)
   for y, row in rows {
@@ -61,7 +66,8 @@ pub fn board_from(picture: Str, pieces: [Piece] = catalog()) -> Board {
         '~' => board.obstruct(cell, :spannable)
         '#' => board.obstruct(cell, :solid)
         else => {
-          piece = pieces.first_where(each => glyph_of(each) == mark) else fail UnknownMark { mark }
+          piece = pieces.first_where(each => glyph_of(each, extras) == mark)
+            else fail UnknownMark { mark }
           board.place(cell, piece)
         }
       }
@@ -72,23 +78,25 @@ pub fn board_from(picture: Str, pieces: [Piece] = catalog()) -> Board {
 }
 
 // Draws the board under a preview's ghosts, with an "X" on each cell that prevents building.
-pub fn draw(board: Board, preview: read Preview? = none) -> Text {
+pub fn draw(board: Board, preview: read Preview? = none, extras: [Design] = []) -> Text {
   var picture = ""
   for y in 0..board.height {
     if y > 0 { picture.push('\n') }
-    for x in 0..board.width { picture.push_char(mark_at(board, preview, Cell { x, y })) }
+    for x in 0..board.width {
+      picture.push_char(mark_at(board, preview, extras, Cell { x, y }))
+    }
   }
 
   picture
 }
 
-fn mark_at(board: Board, preview: read Preview?, cell: Cell) -> Char {
+fn mark_at(board: Board, preview: read Preview?, extras: [Design], cell: Cell) -> Char {
   if preview is some(shown) {
     if shown.blockers.has(cell) { return 'X' }
-    if shown.ghosts.get(cell) is some(ghost) { return glyph(ghost.piece) }
+    if shown.ghosts.get(cell) is some(ghost) { return glyph(ghost.piece, extras) }
   }
 
-  if board.piece_at(cell) is some(piece) { return glyph(piece) }
+  if board.piece_at(cell) is some(piece) { return glyph(piece, extras) }
   match board.obstacle_at(cell) {
     some(:spannable) => '~'
     some(:solid) => '#'

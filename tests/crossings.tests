@@ -2,7 +2,8 @@
 
 import track { Board, Piece, Preview, Span }
 import ../demo/sample
-import ./helpers { board, catalog_without, cell, run, shown }
+import ./extras { open_ramp, shut_ramp, street, viaduct }
+import ./helpers { board, catalog_with, catalog_without, cell, laid, run, shown }
 
 // Drags from the left end of a single row to its right end.
 fn across(row: Str, network: Str) -> Text {
@@ -100,62 +101,42 @@ test "a drag that starts or stops partway along a crossing finds that part compl
   expect shown("▷.~▶..", "belt", run((2, 0), (0, 0))) == "X←X▶.."
 }
 
-// Makes a row of road, in which "<" and ">" are the ends of a viaduct.
-fn row_with_viaduct(row: Str) -> Board {
-  span = Span { kind: "viaduct", reach: 4, side: :east }
-  end = Piece { name: "ramp", network: "road", price: 60, west: :two_way, east: :two_way, span }
-  back = Piece { ..end, span: span.reversed() }
-  var town = board(row.replace("<", ".").replace(">", "."), sample.catalog() + [end, back])
-  for x, mark in row.char_list() {
-    if mark is '<' | '>' {
-      town.place(cell((x, 0)), if mark == '<' { end } else { back })
-    }
-  }
-
-  town
-}
+fn viaducts() -> List<Piece> { catalog_with([viaduct(reach: 4)]) }
 
 test "a drag that starts or stops partway along two crossings is complete by either" {
-  (row, x) = each(("<╞.╡>", 4), ("<╞.╡╞>╡", 6))
-  preview = Preview(row_with_viaduct(row), each(run((2, 0), (x, 0)), run((x, 0), (2, 0))), "road")
+  (row, x) = each(("(╞.╡)", 4), ("(╞.╡╞)╡", 6))
+  preview = Preview(board(row, viaducts()), each(run((2, 0), (x, 0)), run((x, 0), (2, 0))), "road")
   expect preview.can_build() and preview.ghosts.is_empty()
 }
 
 test "a drag that starts or stops along two crossings takes the one that leaves less to do" {
   along = each(run((2, 0), (8, 0)), run((8, 0), (2, 0)))
-  preview = Preview(row_with_viaduct("<╞.╡.>..."), along, "road")
+  preview = Preview(board("(╞.╡.)...", viaducts()), along, "road")
   expect preview.can_build() and preview.ghosts.keys().map(at => at.x).sorted() == [6, 7, 8]
-  expect Preview(row_with_viaduct("<╞.╡#>.#."), along, "road").blockers.keys() == [cell((7, 0))]
+  expect Preview(board("(╞.╡#).#.", viaducts()), along, "road").blockers.keys() == [cell((7, 0))]
 }
 
 // It starts along the viaduct and stops along the bridge, but can't get from one to the other.
 test "a drag that can follow only one of two crossings takes the one that isn't blocked" {
   along = each(run((1, 0), (4, 0)), run((4, 0), (1, 0)))
-  preview = Preview(row_with_viaduct("<.╞>~╡"), along, "road")
+  preview = Preview(board("(.╞)~╡", viaducts()), along, "road")
   expect preview.can_build() and preview.ghosts.keys() == [cell((1, 0))]
 }
 
 test "an upgrade doesn't open a crossing that the run only passes" {
-  span = Span { kind: "bridge", reach: 4, side: :east }
-  shut = Piece { name: "ramp", network: "road", price: 1, west: :two_way, span }
-  open = Piece { ..shut, north: :two_way, east: :two_way, south: :two_way }
-
   // If opening it would join the far end, the run bridges over it instead.
-  (picture, is_opened) = each(("... ..╡ ...", false), ("... ... ...", true))
-  var town = board(picture, sample.catalog() + [shut, open])
-  town.place(cell((0, 1)), shut)
+  (picture, left) = each(("... c.╡ ...", shut_ramp), ("... c.. ...", open_ramp))
+  var town = board(picture, sample.catalog() + [shut_ramp, open_ramp])
   _ = Preview(town, run((0, 0), (0, 2)), "road").commit(edit town)
-  expect town.piece_at(cell((0, 1))) == if is_opened { open } else { shut }
+  expect town.piece_at(cell((0, 1))) == left
   expect town.partner(cell((0, 1))) is none
 }
 
 test "a run uses a crossing that's there, and doesn't tunnel under its ends" {
   span = Span { kind: "tunnel", reach: 2, side: :east }
-  mouth = Piece { name: "ramp", network: "road", price: 60, west: :two_way, east: :two_way, span }
-  catalog = sample.catalog() + mouth.rotations()
-  along = run((0, 0), (9, 0))
-  expect shown("..╞....╡..", "road", along, catalog) == "╶─╞....╡─╴"
-  expect Preview(board("..╞....╡..", catalog), along, "road").price == 8 + 10 + 10 + 8
+  mouth = Piece { name: "mouth", network: "road", price: 60, west: :two_way, east: :two_way, span }
+  expect laid("..╞....╡..", "road", run((0, 0), (9, 0)), catalog_with([mouth]))
+    == ("╶─╞....╡─╴", 8 + 10 + 10 + 8)
 }
 
 test "a belt that's dragged backward tunnels under the old one, if there's room" {
@@ -167,8 +148,8 @@ test "a belt that's dragged backward tunnels under the old one, if there's room"
 test "a one-way run gets the cheapest kind of crossing, even a two-way one" {
   (price, kind) = each((50, "bridge"), (30, "tunnel"))
   span = Span { kind: "tunnel", reach: 3, side: :east }
-  street = Piece { name: "one-way", network: "road", price, west: :inlet, east: :outlet }
-  one_way = [street, Piece { ..street, span }, Piece { ..street, span: span.reversed() }]
+  one_way =
+    [none, some(span), some(span.reversed())].map(own => Piece { ..street, price, span: own })
   town = board("..~..", sample.catalog() + one_way)
   ghosts = Preview(town, run((0, 0), (4, 0)), "road", is_one_way: true).ghosts
   expect ghosts[cell((1, 0))].piece.span?.kind == kind

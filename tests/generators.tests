@@ -3,6 +3,7 @@
 import random
 import track { Bend, Board, Cell, Opening, Piece, Preview, Run, Side, Span }
 import ../demo/sample
+import ./extras { street }
 
 pub const size = 7
 pub const networks: List<Text> = ["road", "belt"]
@@ -148,7 +149,6 @@ pub fn board_of_crossings(edit rng: random.Rng, run: Run) -> Board {
 // A row of road with crossings of three kinds, which are often woven together. Some are one-way,
 // and some have an end that can't be reached from the ground.
 pub fn woven_row(edit rng: random.Rng) -> Board {
-  street = Piece { name: "one-way", network: "road", price: 5, west: :inlet, east: :outlet }
   kinds = ["viaduct", "ferry", "subway"].map(kind => {
     span = Span { kind, reach: 2 + rng.below(5), side: :east }
     (west, east) = pick(edit rng, [(Opening.two_way, Opening.two_way), (:inlet, :outlet)])

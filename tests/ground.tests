@@ -2,7 +2,8 @@
 
 import track { Board, Piece, Preview }
 import ../demo/sample
-import ./helpers { board, catalog_without, cell, run, shown }
+import ./extras { street }
+import ./helpers { board, catalog_with, catalog_without, cell, run, shown }
 
 test "a run gets ends, straights and a corner" {
   expect shown("... ... ...", "road", run((0, 0), (2, 2))) == "╶─┐ ..│ ..╵"
@@ -81,8 +82,7 @@ test "an end that's off the board prevents building, however far off it is" {
 }
 
 test "a network with both kinds of piece is one-way only when asked" {
-  street = Piece { name: "one-way", network: "road", price: 1, west: :inlet, east: :outlet }
-  empty = Board(3, 1, sample.catalog() + street.rotations())
+  empty = Board(3, 1, catalog_with([street]))
   middle = cell((1, 0))
   expect Preview(empty, run((0, 0), (2, 0)), "road").ghosts[middle].piece.name == "straight"
   expect Preview(empty, run((0, 0), (2, 0)), "road", is_one_way: true).ghosts[middle].piece

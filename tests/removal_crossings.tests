@@ -1,9 +1,9 @@
 // Taking up lines that have bridges and tunnels.
 
-import track { Piece, Removal, Run, Span }
+import track { Piece, Removal, Run }
 import ../demo/sample
-import ./extras { board_with, long_tunnel, picture_of }
-import ./helpers { board, cell, removed, run }
+import ./extras { long_down, long_up, merging_exit }
+import ./helpers { board, catalog_with, cell, removed, run }
 
 test "a belt that turns above a tunnel is left alone" {
   along = each(run((0, 1), (5, 1)), run((5, 1), (0, 1)))
@@ -38,10 +38,8 @@ test "a drag that starts or stops partway along a bridge leaves the road below" 
 test "along woven tunnels, a drag ignores what it would pass in either direction" {
   (before, from, to, after, refund) =
     each(("→[▷]→▶", 0, 4, "..▷..▶", 20), ("[.▷].▶", 1, 4, "[.▷].▶", 0))
-  var town = board_with(before, long_tunnel())
   along = each(run((from, 0), (to, 0)), run((to, 0), (from, 0)))
-  expect Removal(town, along, "belt").commit(edit town) == refund
-  expect picture_of(town, long_tunnel()) == after
+  expect removed(before, "belt", along, catalog_with([long_down, long_up])) == (after, refund)
 }
 
 test "a drag that turns off a bridge ignores only the cells between its ends" {
@@ -75,13 +73,9 @@ test "a fixed end stays when its other end goes" {
 }
 
 test "an end that's emptied isn't judged again when its other end goes" {
-  tunnel = Span { kind: "tunnel", reach: 3, side: :west }
   sink = Piece { name: "sink", network: "belt", price: 1, north: :inlet }
-  exit = Piece { ..sink, name: "merging exit", west: :inlet, east: :outlet, span: tunnel }
-  var town = board("..↓. ▷..→", sample.catalog() + [sink, exit])
-  town.place(cell((2, 1)), exit)
-  expect Removal(town, run((2, 1), (3, 1)), "belt").commit(edit town) == 7
-  expect sample.draw(town) == "..↓.\n...."
+  catalog = sample.catalog() + [sink, merging_exit]
+  expect removed("..↓. ▷.m→", "belt", run((2, 1), (3, 1)), catalog) == ("..↓. ....", 7)
 }
 
 // Lists the cells that block a removal of belt, all of which have to be blocked as `crossing`.

@@ -1,33 +1,29 @@
 // Runs that have the loose tip of a line in their middle.
 
-import track { Piece, Preview, Run, Span }
+import track { Piece, Preview, Span }
 import ../demo/sample
-import ./helpers { board, cell, run, shown }
-
-// Returns the picture of a preview, and its price.
-fn priced(picture: Str, network: Str, along: Run) -> (Text, Int) {
-  (shown(picture, network, along), Preview(board(picture), along, network).price)
-}
+import ./extras { street, way_off, way_on }
+import ./helpers { board, cell, laid, run, shown }
 
 test "a drag that follows a line bends its tip, wherever it began" {
   along = run((each(0, 1, 2), 0), (2, 2))
-  expect priced("→→→ ... ...", "belt", along) == ("→→↴ ..↓ ..↓", 2)
-  expect priced("╶── ... ...", "road", along) == ("╶─┐ ..│ ..╵", 20)
+  expect laid("→→→ ... ...", "belt", along) == ("→→↴ ..↓ ..↓", 2)
+  expect laid("╶── ... ...", "road", along) == ("╶─┐ ..│ ..╵", 20)
 }
 
 test "a drag that comes in by a tip bends it, wherever it ends" {
   x = each(0, 1, 2)
-  expect priced("╶── ... ...", "road", run((2, 2), (x, 0), :vertical_first)) == ("╶─┐ ..│ ..╵", 20)
-  expect priced("... ... →→→", "belt", run((0, 0), (x, 2), :vertical_first)) == ("↓.. ↓.. ↳→→", 2)
+  expect laid("╶── ... ...", "road", run((2, 2), (x, 0), :vertical_first)) == ("╶─┐ ..│ ..╵", 20)
+  expect laid("... ... →→→", "belt", run((0, 0), (x, 2), :vertical_first)) == ("↓.. ↓.. ↳→→", 2)
 }
 
 test "a corner at a tip is straightened" {
-  expect priced("→↴..", "belt", run((0, 0), (3, 0))) == ("→→→→", 2)
+  expect laid("→↴..", "belt", run((0, 0), (3, 0))) == ("→→→→", 2)
 }
 
 test "a corner at a tip can become either end of a crossing" {
-  expect priced("→↴~..", "belt", run((0, 0), (4, 0))) == ("→▷~▶→", 10)
-  expect priced("..~↳→", "belt", run((0, 0), (4, 0))) == ("→▷~▶→", 10)
+  expect laid("→↴~..", "belt", run((0, 0), (4, 0))) == ("→▷~▶→", 10)
+  expect laid("..~↳→", "belt", run((0, 0), (4, 0))) == ("→▷~▶→", 10)
 }
 
 test "a straight at a tip can become the end of a crossing that turns" {
@@ -39,17 +35,17 @@ test "a straight at a tip can become the end of a crossing that turns" {
 }
 
 test "a piece that's loose at both ends is bent too" {
-  expect priced(".─ ..", "road", run((0, 0), (1, 1))) == ("╶┐ .╵", 18)
+  expect laid(".─ ..", "road", run((0, 0), (1, 1))) == ("╶┐ .╵", 18)
 }
 
 test "an opening that's connected is kept" {
   along = run((0, 0), (2, 2))
   expect shown("→→→→ .... ....", "belt", along) == "→→X→ ..↓. ..↓."
-  expect priced("╶──╴ .... ....", "road", along) == ("╶─┬╴ ..│. ..╵.", 26)
+  expect laid("╶──╴ .... ....", "road", along) == ("╶─┬╴ ..│. ..╵.", 26)
 }
 
 test "a run that uses neither of a tip's openings keeps both" {
-  expect priced(".. ╶─ ..", "road", run((1, 0), (1, 2))) == (".╷ ╶┼ .╵", 31)
+  expect laid(".. ╶─ ..", "road", run((1, 0), (1, 2))) == (".╷ ╶┼ .╵", 31)
 }
 
 test "a junction keeps its loose arms" {
@@ -57,17 +53,7 @@ test "a junction keeps its loose arms" {
 }
 
 test "a one-way street is carried over a river, wherever on it a two-way drag began or ended" {
-  span = Span { kind: "bridge", reach: 4, side: :east }
-  street = Piece { name: "straight", network: "road", price: 1, west: :inlet, east: :outlet }
-  way_on = Piece { ..street, name: "ramp", span }
-  way_off = Piece { ..street, name: "ramp", span: span.reversed() }
-  var town = board("..~..", sample.catalog() + [street, way_on, way_off])
-  (xs, along, tip, piece) = each(
-    ([0, 1], run((each(0, 1), 0), (4, 0)), 1, way_on),
-    ([3, 4], run((0, 0), (each(3, 4), 0)), 3, way_off),
-  )
-
-  for x in xs { town.place(cell((x, 0)), street) }
-  preview = Preview(town, along, "road")
-  expect preview.can_build() and preview.ghosts[cell((tip, 0))].piece == piece
+  catalog = sample.catalog() + [street, way_on, way_off]
+  expect shown(">>~..", "road", run((each(0, 1), 0), (4, 0)), catalog) == ">n~╡╴"
+  expect shown("..~>>", "road", run((0, 0), (each(3, 4), 0)), catalog) == "╶╞~f>"
 }
