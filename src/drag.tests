@@ -61,6 +61,16 @@ test "one flip in the starting cell gives vertical first, however the pointer ha
   expect drag.run().bend == if flips == 1 { :vertical_first } else { :horizontal_first }
 }
 
+test "a flip after coming back to the starting cell lasts unless the pointer moves inside it" {
+  var drag = dragged([(16, 16), (90, 16), (20, 16)], 32)
+  drag.flip()
+  has_jittered = each(false, true)
+  if has_jittered { drag.move_to(Point { x: 21, y: 16 }) }
+  drag.move_to(Point { x: 100, y: 20 })
+  drag.move_to(Point { x: 140, y: 90 })
+  expect drag.run().bend == if has_jittered { :horizontal_first } else { :vertical_first }
+}
+
 expect dragged([(-1, -33)], 32).run().start == Cell { x: -1, y: -2 }
 
 test "a run goes from the press to the pointer" (pressed: Point, moves: List<Point>) {

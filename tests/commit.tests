@@ -1,4 +1,4 @@
-import track { Preview, Removal }
+import track { Blocker, CommitError, Preview, Removal, RemovalError }
 import ../demo/sample
 import ./helpers { board, cell, run }
 
@@ -79,4 +79,11 @@ test "an edited removal is refused" {
   removal = Removal(town, run((0, 0), (2, 0)), "road")
   expect Removal { ..removal, refund: 1000 }.commit(edit town) fails :stale
   expect sample.draw(town) == "╶─╴"
+}
+
+test "a refusal says why, in words that a player can read" {
+  expect "{RemovalError.blocked}" == "something prevents removing this line"
+  expect "{RemovalError.stale}" == "this preview no longer matches the board"
+  expect "{CommitError.stale}" == "this preview no longer matches the board"
+  expect Blocker.wrong_way.message == "flows the other way"
 }

@@ -101,6 +101,15 @@ test "a drag that starts or stops partway along a crossing finds that part compl
   expect shown("▷.~▶..", "belt", run((2, 0), (0, 0))) == "X←X▶.."
 }
 
+test "a drag that stays between a bridge's ends builds on the ground below" {
+  expect laid("╶╞...╡╴", "road", run((2, 0), (4, 0))) == ("╶╞╶─╴╡╴", 26)
+}
+
+test "a drag along a bridge is blocked if it stops where another road passes below" {
+  expect Preview(board("...╷... ╶╞.│.╡╴ ...╵..."), run((0, 1), (3, 1)), "road").blockers
+    == Map.of_pairs([(cell((1, 1)), :crossing)])
+}
+
 fn viaducts() -> List<Piece> { catalog_with([viaduct(reach: 4)]) }
 
 test "a drag that starts or stops partway along two crossings is complete by either" {

@@ -9,6 +9,7 @@ const bridge = Span { kind: "bridge", reach: 4, side: :east }
 const tunnel = Span { kind: "tunnel", reach: 3, side: :east }
 const long_tunnel = Span { kind: "long tunnel", reach: 6, side: :east }
 
+pub const paved = Piece { ..road, name: "paved", price: 50 }
 pub const street = Piece { ..road, name: "one-way street", price: 6, west: :inlet, east: :outlet }
 pub const way_on = Piece { ..street, name: "way on", span: bridge }
 pub const way_off = Piece { ..street, name: "way off", span: bridge.reversed() }
@@ -31,6 +32,31 @@ pub const open_ramp = Piece {
   span: bridge,
 }
 
+const turning_span = Span { ..bridge, kind: "turning bridge" }
+const turning_ramp = Piece { name: "", network: "road", price: 40, north: :two_way }
+
+pub const ramp_to_east = Piece {
+  ..turning_ramp,
+  name: "ramp to east",
+  east: :two_way,
+  span: turning_span,
+}
+
+pub const ramp_to_west = Piece {
+  ..turning_ramp,
+  name: "ramp to west",
+  west: :two_way,
+  span: turning_span.reversed(),
+}
+
+pub const machine = Piece {
+  name: "machine",
+  network: "belt",
+  price: 500,
+  west: :two_way,
+  is_fixed: true,
+}
+
 pub const long_down = Piece { ..belt, name: "long down", price: 9, span: long_tunnel }
 pub const long_up = Piece { ..belt, name: "long up", price: 9, span: long_tunnel.reversed() }
 
@@ -45,6 +71,7 @@ pub const merging_exit = Piece {
 // A mark means the same piece in every test.
 pub fn designs() -> List<Design> {
   [
+    (paved, "━┃"),
     (street, ">v<^"),
     (way_on, "nnnn"),
     (way_off, "ffff"),
@@ -53,6 +80,9 @@ pub fn designs() -> List<Design> {
     (viaduct(1), "(∩)∪"),
     (shut_ramp, "cccc"),
     (open_ramp, "oooo"),
+    (ramp_to_east, "╘╘╘╘"),
+    (ramp_to_west, "╛╛╛╛"),
+    (machine, "MMMM"),
     (long_down, "[[[["),
     (long_up, "]]]]"),
     (merging_exit, "mmmm"),

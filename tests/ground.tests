@@ -2,8 +2,8 @@
 
 import track { Board, Piece, Preview }
 import ../demo/sample
-import ./extras { street }
-import ./helpers { board, catalog_with, catalog_without, cell, run, shown }
+import ./extras { paved, street }
+import ./helpers { board, catalog_with, catalog_without, cell, laid, removed, run, shown }
 
 test "a run gets ends, straights and a corner" {
   expect shown("... ... ...", "road", run((0, 0), (2, 2))) == "╶─┐ ..│ ..╵"
@@ -36,6 +36,20 @@ test "an upgrade to a cheaper piece is free, and not a refund" {
     .map(piece => if piece.name == "tee" { Piece { ..piece, price: 1 } } else { piece })
   expect Preview(board("│ │ │", catalog), run((0, 1), (0, 1)), "road").price == 0
   expect Preview(board("│. │. │.", catalog), run((0, 1), (1, 1)), "road").price == 8
+}
+
+test "an upgrade doesn't keep a dearer grade, and a removal doesn't bring it back" {
+  catalog = sample.catalog() + [paved]
+  along = run((1, 0), (1, 2))
+  expect laid("... ╶━╴ ...", "road", along, catalog) == (".╷. ╶┼╴ .╵.", 16)
+  expect removed(".╷. ╶┼╴ .╵.", "road", along, catalog) == ("... ╶─╴ ...", 31)
+}
+
+test "a total can be more than the highest price of a piece" {
+  catalog = sample.catalog().map(piece => Piece { ..piece, price: 4_294_967_295 })
+  along = run((0, 0), (2, 0))
+  expect laid("...", "road", along, catalog) == ("╶─╴", 12_884_901_885)
+  expect removed("╶─╴", "road", along, catalog) == ("...", 12_884_901_885)
 }
 
 test "of pieces with the same shape, the cheapest is laid" {

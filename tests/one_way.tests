@@ -3,9 +3,22 @@
 import random
 import track { Piece, Preview, Run, Side }
 import ../demo/sample
-import ./extras { link_road, slip_road, street }
+import ./extras { link_road, machine, slip_road, street }
 import ./generators { busy_board, networks, pick, random_cell }
 import ./helpers { board, catalog_with, catalog_without, cell, laid, run }
+
+test "a two-way drag passes a one-way piece that goes its way, and can't be repeated backward" {
+  catalog = sample.catalog() + [street]
+  expect laid("..>..", "road", run((0, 0), (4, 0)), catalog) == ("╶─>─╴", 36)
+  expect Preview(board("╶─>─╴", catalog), run((4, 0), (0, 0)), "road").blockers
+    == Map.of_pairs([(cell((2, 0)), :wrong_way)])
+}
+
+test "a belt is one-way without being asked, so it can feed a machine's two-way side or leave it" {
+  catalog = sample.catalog() + [machine]
+  expect laid("..M", "belt", run((0, 0), (2, 0)), catalog) == ("→→M", 2)
+  expect laid("..M", "belt", run((2, 0), (0, 0)), catalog) == ("←←M", 2)
+}
 
 test "a two-way click lays a two-way piece, though a one-way piece is cheaper" {
   click = run((2, 0), (2, 0))

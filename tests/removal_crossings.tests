@@ -2,8 +2,8 @@
 
 import track { Piece, Removal, Run }
 import ../demo/sample
-import ./extras { long_down, long_up, merging_exit }
-import ./helpers { board, catalog_with, cell, removed, run }
+import ./extras { long_down, long_up, merging_exit, ramp_to_east, ramp_to_west }
+import ./helpers { board, catalog_with, catalog_without, cell, removed, run }
 
 test "a belt that turns above a tunnel is left alone" {
   along = each(run((0, 1), (5, 1)), run((5, 1), (0, 1)))
@@ -44,6 +44,12 @@ test "along woven tunnels, a drag ignores what it would pass in either direction
 
 test "a drag that turns off a bridge ignores only the cells between its ends" {
   expect removed("╞.╷.╡ ..│.. ..╵..", "road", run((0, 0), (2, 2))) == ("..╷.. ..... .....", 98)
+}
+
+test "a line that crosses the drag may lose its next piece, if that's a ramp back onto the run" {
+  (missing, after, refund) = each(("", ".│.. .│.. .╵..", 119), ("dead end", ".│.. .│.. ....", 127))
+  catalog = catalog_without([missing]) + [ramp_to_east, ramp_to_west]
+  expect removed(".│.. ─┼─┐ .╘.╛", "road", run((0, 1), (3, 2)), catalog) == (after, refund)
 }
 
 test "nothing is ignored after a lone end, or along another network's crossing" {
