@@ -143,11 +143,11 @@ For a run that isn't complete yet, the proofs don't say that it gets the best pi
 - A click gets a one-way or a two-way piece, as it was asked, whenever the catalog has one (tests/one_way.tests).
 - Repeating a drag after some of its ground pieces were cleared lays just those again (tests/repairs.tests).
 - With joining on, which open ends each cell joins and by which piece, and that the cells along a span are left alone. tests/plans.tests checks whole previews against the plain version.
-- With joining off, a run joins nothing that it only passes. It bends a line's loose tip, wherever on the line it began, and keeps every other opening in its middle (tests/rules.tests).
+- With joining off, a run joins nothing that it only passes. It bends a line's loose tip, wherever on the line it began, and keeps every other opening in its middle (tests/laying_rules.tests and tests/tip_rules.tests).
 - Which movement decides a drag's bend. One move is proved to follow the rule, but the point that it's measured from is only tested, on random paths. That a flip outlasts movement inside the starting cell is only tested too, by one example (src/drag.tests).
 - Which piece a removal leaves when several would do, and that it leaves one whenever one would. Which cells it ignores along a crossing, that it leaves alone a piece with no opening along the run, and that a crossing's far end does lose its span. tests/removal_model.tests checks whole previews against a plain version of NOTES.md.
 - A removal takes up the same pieces, for the same refund, from either end of its cells (tests/removal_rules.tests).
-- The small helpers that the claims share with the code are right, such as those that read a cell or a piece's side. tests/rules.tests and tests/removal_rules.tests check the main rules again, with a separate model of connections.
+- The small helpers that the claims share with the code are right, such as those that read a cell or a piece's side. tests/laying_rules.tests and tests/removal_rules.tests check the main rules again, with a separate model of connections.
 - A preview, of laying or removing, stays quick on a long run, a vast board and with any reach (tests/speed.tests).
 - A piece's rotations, and what `obstruct` does.
 

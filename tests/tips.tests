@@ -1,4 +1,5 @@
-// Runs that have the loose tip of a line in their middle.
+// Runs that have the loose tip of a line in their middle. tip_rules.tests checks the same rules on
+// random boards.
 
 import track { Piece, Preview, Span }
 import ../demo/sample
