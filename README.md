@@ -136,13 +136,13 @@ These hold for every catalog, board and run, in any call that returns.
 
 For a run that isn't complete yet, the proofs don't say that it gets the best pieces, that it uses what's there, or that it's built whenever it could be. The first three items below check that on random catalogs and boards, against a plain version of NOTES.md that makes its own choices.
 
-- Which piece a cell gets when several would do, whether it's blocked, and whether that's for `wrong_way`, `crossing` or `no_piece` (tests/pieces.tests).
-- The route is a best one, compared with trying every route in any direction and around a corner, and no new span passes a solid obstacle (tests/plans.tests).
-- Which crossing an incomplete run follows when it starts or stops along several, and when it means the ground below instead (tests/plans.tests).
+- Which piece a cell gets when several would do, whether it's blocked, and whether that's for `wrong_way`, `crossing` or `no_piece` (tests/piece_model.tests).
+- The route is a best one, compared with trying every route in any direction and around a corner, and no new span passes a solid obstacle (tests/laying_model.tests).
+- Which crossing an incomplete run follows when it starts or stops along several, and when it means the ground below instead (tests/laying_model.tests).
 - If ground pieces and the crossings that are already there can connect a drag's first cell to its last, it isn't blocked and gets no new crossing (tests/woven.tests).
 - A click gets a one-way or a two-way piece, as it was asked, whenever the catalog has one (tests/one_way.tests).
 - Repeating a drag after some of its ground pieces were cleared lays just those again (tests/repairs.tests).
-- With joining on, which open ends each cell joins and by which piece, and that the cells along a span are left alone. tests/plans.tests checks whole previews against the plain version.
+- With joining on, which open ends each cell joins and by which piece, and that the cells along a span are left alone. tests/laying_model.tests checks whole previews against the plain version.
 - With joining off, a run joins nothing that it only passes. It bends a line's loose tip, wherever on the line it began, and keeps every other opening in its middle (tests/laying_rules.tests and tests/tip_rules.tests).
 - Which movement decides a drag's bend. One move is proved to follow the rule, but the point that it's measured from is only tested, on random paths. That a flip outlasts movement inside the starting cell is only tested too, by one example (src/drag.tests).
 - Which piece a removal leaves when several would do, and that it leaves one whenever one would. Which cells it ignores along a crossing, that it leaves alone a piece with no opening along the run, and that a crossing's far end does lose its span. tests/removal_model.tests checks whole previews against a plain version of NOTES.md.

@@ -146,7 +146,9 @@ test "a removal is previewed as the plain version says" (seed: u32) {
   }
 }
 
-test "so is each removal along a lane that's full of ends" (seed: u32) {
+test "a removal along a lane that's full of ends is previewed as the plain version says" (
+  seed: u32,
+) {
   var rng = random.new(seed)
   board = lane_of_ends(edit rng)
   cells = Run {
@@ -162,7 +164,7 @@ test "so is each removal along a lane that's full of ends" (seed: u32) {
   }
 }
 
-test "so is each removal along a line of overlapping crossings" (seed: u32) {
+test "a removal along overlapping crossings is previewed as the plain version says" (seed: u32) {
   var rng = random.new(seed)
   line = long_run(edit rng)
   board = board_of_crossings(edit rng, line)

@@ -120,7 +120,7 @@ test "a removal is the same from either end of its cells" (seed: u32) {
   }
 }
 
-test "so is each removal along a line of overlapping crossings" (seed: u32) {
+test "a removal along overlapping crossings is the same from either end of its cells" (seed: u32) {
   var rng = random.new(seed)
   line = long_run(edit rng)
   board = board_of_crossings(edit rng, line)

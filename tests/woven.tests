@@ -6,7 +6,7 @@ import ./extras { long_down, long_up, viaduct }
 import ./generators { board_of_crossings, long_run, woven_row }
 import ./helpers { board, catalog_with, cell, laid, run }
 import ./links { destination }
-import ./pieces { choice_at }
+import ./piece_model { choice_at }
 
 fn two_tunnels() -> List<Piece> { catalog_with([long_down, long_up]) }
 

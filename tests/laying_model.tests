@@ -1,5 +1,5 @@
 // A slow, plain version of "Crossings" in NOTES.md, which tries every way of building a run. Its
-// pieces come from pieces.tests, so it shares no choice with the package.
+// pieces come from piece_model.tests, so it shares no choice with the package.
 
 import random
 import track { Blocker, Board, Cell, Piece, Preview, Run, Side, Span, Stop }
@@ -8,7 +8,7 @@ import ./generators {
   random_run, scatter_beside, size, woven_row,
 }
 import ./links { Link, destination, is_complete, is_laid, links }
-import ./pieces { Choice, choice_at, joined_choice_at }
+import ./piece_model { Choice, choice_at, joined_choice_at }
 
 type Outcome = (List<(Cell, Piece)>, List<(Cell, Blocker)>, Int)
 
