@@ -100,12 +100,12 @@ These hold for every catalog, board and run, in any call that returns.
 
 **Laying,** with joining on or off
 
-- A commit never breaks a connection or changes its flow, on the ground or across a span. src/connections.stet defines a connection, and `connection` and `partner` find exactly those.
-- A two-way run never meets a two-way opening with a new one-way side, on the ground or across a span. A one-way side that an upgrade keeps isn't new. A run is two-way unless it's asked not to be, or its network has no two-way pieces to lay. src/two_way.stet defines this.
+- A commit never breaks a connection or changes its flow, on the ground or across a span. src/spec/connections.stet defines a connection, and `connection` and `partner` find exactly those.
+- A two-way run never meets a two-way opening with a new one-way side, on the ground or across a span. A one-way side that an upgrade keeps isn't new. A run is two-way unless it's asked not to be, or its network has no two-way pieces to lay. src/spec/two_way.stet defines this.
 - A run lays only catalog pieces of its own network, and only on its own cells. It never builds off the board, or on an obstacle, a fixed piece or another network's piece.
 - A commit lays exactly the preview's ghosts, changes no other cell, and returns the preview's price, which is the total of the ghosts' prices.
 - An up-to-date preview with no blockers is always built. A commit that's refused changes nothing.
-- A committed run is complete: its network's pieces lead along it from end to end, in the direction of the drag. It may not lead back, even if the run is two-way. The drag may also start or stop partway along a crossing that it goes through, on a cell with no piece of the network. src/complete.stet defines this.
+- A committed run is complete: its network's pieces lead along it from end to end, in the direction of the drag. It may not lead back, even if the run is two-way. The drag may also start or stop partway along a crossing that it goes through, on a cell with no piece of the network. src/spec/complete.stet defines this.
 - A run that's already complete has no ghosts, no blockers and no price, however its crossings overlap and whatever they pass. So repeating a committed drag is free. A drag that stays between a crossing's two ends doesn't count as complete, and builds on the ground.
 - A run's stops are the cells of its two legs, in order.
 - Every blocker is on the run. A blocked cell's reason is `off_board`, `obstacle` or `other_network` exactly when that's true of the cell. An end that's off the board is always blocked.
@@ -119,7 +119,7 @@ These hold for every catalog, board and run, in any call that returns.
 
 **Removing**
 
-- A line that only crosses the drag still runs through that cell, with the same flow. That's a line which comes in and goes out by sides that the run doesn't use. There are two exceptions. A click empties its cell. And if the line's next piece is the end of a crossing that leads back onto the run, that piece may be taken up. src/crossers.stet defines this.
+- A line that only crosses the drag still runs through that cell, with the same flow. That's a line which comes in and goes out by sides that the run doesn't use. There are two exceptions. A click empties its cell. And if the line's next piece is the end of a crossing that leads back onto the run, that piece may be taken up. src/spec/crossers.stet defines this.
 - A removal never connects two pieces that weren't connected.
 - A commit makes exactly the preview's changes, changes no other cell, and returns the preview's refund. That's the total of the cells' refunds, each of which is the old piece's price less the new one's.
 - Only the network's pieces change, and never a fixed one. Each is on the run, or is the far end of a crossing whose near end is taken.

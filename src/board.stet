@@ -1,9 +1,9 @@
 // The grid and what stands on it, and which of its pieces are connected.
 
-import ./connections { ends_span, is_clear, is_connected, is_outside_pairs }
 import ./ends { Ends }
 import ./grid { Cell, Side, distance }
 import ./piece { Piece, Span }
+import ./spec/connections { ends_span, is_clear, is_connected, is_outside_pairs }
 
 // A pair of crossing pieces can pass over or under a spannable obstacle, but not a solid one.
 pub type Obstacle = spannable | solid

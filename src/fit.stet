@@ -1,11 +1,12 @@
 // Chooses the piece for one cell of a run.
 
 import ./board { Board }
-import ./connections { is_harmless, is_joiner }
 import ./grid { Cell, Side, Stop }
 import ./piece { Opening, Piece, Price, Span }
-import ./plans { cuts_nothing, is_met, meets_need }
-import ./two_way { is_two_way_run, opens_fairly }
+import ./spec/connections { is_harmless }
+import ./spec/joining { is_joined_fit }
+import ./spec/plans { cuts_nothing, is_met, meets_need }
+import ./spec/two_way { is_two_way_run, opens_fairly }
 
 // Why a cell prevents building.
 pub table Blocker | message: Str {
@@ -110,15 +111,6 @@ internal fn fit_joining(board: Board, brush: Brush, need: Need) -> Fit {
 
   index = best_piece(board, brush, need, may_join: true) else return plain
   if joins_open_end(board, need.stop, board.catalog[index]) { :lay(index) } else { plain }
-}
-
-// Whether joining may put the second choice in place of the first.
-internal spec fn is_joined_fit(board: Board, cell: Cell, off: Fit, on: Fit) -> Bool {
-  off is not :blocked(_)
-    and (if off is :lay(before) { board.catalog.get(before)?.span is none })
-    and on is :lay(index)
-    and board.catalog.get(index) is some(piece)
-    and is_joiner(board, cell, piece)
 }
 
 // Whether the piece would make a new connection on the ground, by a side that the run doesn't use.

@@ -1,10 +1,10 @@
 // Chooses what a removal leaves in one cell.
 
 import ./board { Board }
-import ./connections { is_connected }
-import ./crossers { runs_through }
 import ./grid { Cell, Side, Stop }
 import ./piece { Piece, Price, Span }
+import ./spec/connections { is_connected }
+import ./spec/crossers { runs_through }
 
 // What a removal would do to a cell. If it leaves no piece, the cell is emptied.
 pub data Change { removes: Piece, leaves: Piece?, refund: Price }

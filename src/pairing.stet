@@ -3,10 +3,10 @@
 part proofs/pairing
 
 import ./board { Board }
-import ./connections { adds_no_connection, ends_span, is_clear, is_connected }
 import ./grid { Cell, Side, distance }
 import ./leftover { Change, is_changed, is_sound }
 import ./piece { Piece, Span }
+import ./spec/connections { adds_no_connection, ends_span, is_clear, is_connected }
 
 // Whether two ends are a connected pair on the second board, and the cell between them had an end
 // of their kind on the first.

@@ -3,17 +3,16 @@
 part proofs/joining, proofs/preview
 
 import ./board { Board }
-import ./complete { direction, is_complete, is_main_part, is_path, leads, main_part_survives }
-import ./connections {
-  harmless_changes_keep_connections, is_harmless, is_joiner, is_laid, keeps_connections,
-}
-import ./fit { Blocker, Brush, Fit, Need, fit, fit_joining, is_cause, is_joined_fit, price_to_lay }
-import ./grid { Cell, Run, Stop, next_stop_is_adjacent, stop_is_on_run }
+import ./fit { Blocker, Brush, Fit, Need, fit, fit_joining, is_cause, price_to_lay }
+import ./grid { Cell, Run, Stop, next_stop_is_adjacent }
 import ./piece { Piece, Price }
-import ./plans { all_met, has_need, is_met, is_plan, meets_need, met_plan_is_path }
 import ./route { route }
+import ./spec/complete { is_complete, is_laid, is_main_part, is_path, leads, main_part_survives }
+import ./spec/connections { harmless_changes_keep_connections, is_harmless, keeps_connections }
+import ./spec/joining { is_joined_fit, is_joiner }
+import ./spec/plans { all_met, has_need, is_met, is_plan, meets_need, met_plan_is_path }
+import ./spec/two_way { fair_plan_narrows_nothing, is_two_way_run, narrows_nothing, opens_fairly }
 import ./trim { trim }
-import ./two_way { fair_plan_narrows_nothing, is_two_way_run, narrows_nothing, opens_fairly }
 
 // A piece that a run would lay.
 pub data Ghost { piece: Piece, replaces: Piece?, price: Price }

@@ -3,14 +3,14 @@
 part proofs/removal
 
 import ./board { Board }
-import ./connections { adds_no_connection }
-import ./crossers {
-  crossers_survive, is_pair, keeps_crossers, keeps_others, may_lose, stays_on_line,
-}
 import ./fit { Blocker }
 import ./grid { Cell, Run, Stop, cell_has_stop }
 import ./leftover { Change, change_at, is_changed, is_sound, is_taken_up }
 import ./pairing { is_separator, separators }
+import ./spec/connections { adds_no_connection }
+import ./spec/crossers {
+  crossers_survive, is_pair, keeps_crossers, keeps_others, may_lose, stays_on_line,
+}
 
 // The preview of taking up a line.
 pub data Removal {

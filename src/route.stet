@@ -8,14 +8,14 @@
 part proofs/followed, proofs/route
 
 import ./board { Board }
-import ./complete { direction, is_joined, is_path, leads }
-import ./connections { ends_span, is_connected }
 import ./fit { Brush, Fit, Need, fit, price_to_lay }
 import ./grid {
   Cell, Run, Stop, cell_has_stop, distance, next_stop_is_adjacent, stop_is_on_run, straight_between,
 }
 import ./piece { Span }
-import ./plans { all_met, cuts_nothing, is_chain, is_met, is_plan, is_step }
+import ./spec/complete { direction, is_joined, is_path }
+import ./spec/connections { ends_span, is_connected }
+import ./spec/plans { all_met, cuts_nothing, is_chain, is_met, is_plan, is_step }
 
 // The fields are in order of importance, and less is better. So a run leaves the ground only where
 // it has to, even if a crossing would be cheaper. Only new crossings add to the distance, or a long

@@ -4,12 +4,12 @@
 part proofs/trim
 
 import ./board { Board }
-import ./complete { direction, is_complete, is_joined, is_main_part, is_spanned, leads }
-import ./connections { is_connected }
 import ./fit { Brush, Need, fit }
-import ./grid { Cell, Run, Side, Stop, cell_has_stop, straight_between, stop_is_on_run }
-import ./plans { all_met, is_met, is_plan, is_step, met_plan_is_path }
+import ./grid { Cell, Run, Side, Stop, cell_has_stop, stop_is_on_run, straight_between }
 import ./route { route }
+import ./spec/complete { direction, is_complete, is_joined, is_main_part, is_spanned, leads }
+import ./spec/connections { is_connected }
+import ./spec/plans { all_met, is_plan, met_plan_is_path }
 
 // Chooses the part of the run that the drag means. Crossings of different kinds can overlap, and
 // then it takes the reading that leaves the least to do. In a tie, it keeps to a crossing.

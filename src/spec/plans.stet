@@ -1,11 +1,11 @@
-// Says what a route has to be like for its pieces to join up. This is only used by claims.
+// Says what a route has to be like for its pieces to join up.
 
-import ./board { Board }
+import ../board { Board }
+import ../fit { Need }
+import ../grid { Cell, Run, distance }
+import ../piece { Piece }
 import ./complete { is_path, leads }
 import ./connections { is_clear, is_connected, is_outside_pairs }
-import ./fit { Need }
-import ./grid { Cell, Run, distance }
-import ./piece { Piece }
 
 // Whether the needs go along the run from its start to its end, and skip only what they span.
 pub spec fn is_plan(board: Board, network: Str, run: Run, needs: [Need]) -> Bool {

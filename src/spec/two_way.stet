@@ -1,10 +1,10 @@
-// Says that a two-way run makes no one-way link to a two-way opening. This is only used by claims.
+// Says that a two-way run makes no one-way link to a two-way opening.
 
-import ./board { Board }
+import ../board { Board }
+import ../fit { Need }
+import ../grid { Cell, Run, Side, Stop, distance }
+import ../piece { Piece }
 import ./connections { is_connected, would_connect }
-import ./fit { Need }
-import ./grid { Cell, Run, Side, Stop, distance }
-import ./piece { Piece }
 import ./plans { has_need, is_plan, is_step }
 
 // A run is two-way unless it's asked not to be, or its network has no two-way pieces to lay.

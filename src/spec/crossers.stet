@@ -1,10 +1,9 @@
-// Says what it is for a line to cross a removal's drag, and shows that such a line survives. This
-// is only used by claims.
+// Says what it is for a line to cross a removal's drag, and shows that such a line survives.
 
-import ./board { Board }
+import ../board { Board }
+import ../grid { Cell, Run, Side }
+import ../leftover { Change, is_changed, is_sound }
 import ./connections { connection_is_mutual, is_connected }
-import ./grid { Cell, Run, Side }
-import ./leftover { Change, is_changed, is_sound }
 
 // Whether a line comes into the cell by one side and goes out by another.
 pub spec fn runs_through(board: Board, cell: Cell, entry: Side, exit: Side) -> Bool {

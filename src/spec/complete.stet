@@ -1,8 +1,8 @@
-// Says what it means for a run to be complete. This is only used by claims.
+// Says what it means for a run to be complete.
 
-import ./board { Board }
+import ../board { Board }
+import ../grid { Cell, Run, Side, Stop, distance }
 import ./connections { connection_is_mutual, is_connected, keeps_connections }
-import ./grid { Cell, Run, Side, distance }
 
 // Whether the network leads along the run from end to end, in the direction that it was dragged.
 pub spec fn is_complete(board: Board, network: Str, run: Run) -> Bool {
@@ -78,6 +78,14 @@ pub spec fn leads(board: Board, network: Str, from: Cell, to: Cell) -> Bool {
     and is_connected(board, from, side, to)
     and near.opening(side) is :outlet | :two_way
     and far.opening(side.opposite()) is :inlet | :two_way
+}
+
+// Whether a piece of the network is already there, and lets the run in and out on the ground.
+pub spec fn is_laid(board: Board, network: Str, stop: Stop) -> Bool {
+  board.piece_at(stop.cell) is some(piece)
+    and piece.network == network
+    and (if stop.entry is some(side) { piece.ground_opening(side).takes_in })
+    and (if stop.exit is some(side) { piece.ground_opening(side).gives_out })
 }
 
 // The side of `from` that faces a cell in its row or column.

@@ -1,8 +1,8 @@
-// Says what a connection is, and which changes leave every one intact. This is only used by claims.
+// Says what a connection is, and which changes leave every one intact.
 
-import ./board { Board }
-import ./grid { Cell, Side, Stop, distance }
-import ./piece { Piece, Span }
+import ../board { Board }
+import ../grid { Cell, Side, distance }
+import ../piece { Piece, Span }
 
 // Whether the piece at `from` is connected, by this side, to the piece at `to`.
 pub spec fn is_connected(board: Board, from: Cell, side: Side, to: Cell) -> Bool {
@@ -36,29 +36,6 @@ pub spec fn ends_span(board: Board, cell: Cell, network: Str, span: Span) -> Boo
   board.piece_at(cell) is some(piece)
     and piece.network == network
     and (piece.span == span or piece.span == span.reversed())
-}
-
-// Whether a piece of the network is already there, and lets the run in and out on the ground.
-pub spec fn is_laid(board: Board, network: Str, stop: Stop) -> Bool {
-  board.piece_at(stop.cell) is some(piece)
-    and piece.network == network
-    and (if stop.entry is some(side) { piece.ground_opening(side).takes_in })
-    and (if stop.exit is some(side) { piece.ground_opening(side).gives_out })
-}
-
-// Whether the piece would connect to a neighbor that this cell isn't connected to yet, and neither
-// it nor the piece that it replaces is the end of a crossing.
-pub spec fn is_joiner(board: Board, cell: Cell, piece: Piece) -> Bool {
-  piece.span is none and board.piece_at(cell)?.span is none and any side: Side {
-    any to: Cell {
-      distance(cell, side, to) == 1
-        and board.piece_at(to) is some(neighbor)
-        and neighbor.network == piece.network
-        and piece.opening(side).meets(neighbor.opening(side.opposite()))
-        and not neighbor.spans_toward(side.opposite())
-        and not is_connected(board, cell, side, to)
-    }
-  }
 }
 
 // Whether no connected pair of this kind has the cell between its ends.
