@@ -1,7 +1,7 @@
 // The grid and what stands on it, and which of its pieces are connected.
 
 import ./ends { Ends }
-import ./grid { Cell, Side, distance }
+import ./grid { Cell, Side, distance_toward }
 import ./piece { Piece, Span }
 import ./spec/connections { ends_span, is_clear, is_connected, is_outside_pairs }
 
@@ -189,12 +189,12 @@ internal fn Board.is_inside_pair(self, cell: Cell, network: Str, span: Span) -> 
 internal fn Board.next_span_end(self, cell: Cell, network: Str, span: Span) -> Cell? {
   claim if result is some(far) {
     ends_span(self, far, network, span)
-      and 1 <= distance(cell, span.side, far) <= span.reach + 1
-      and is_clear(self, cell, network, span, distance(cell, span.side, far))
+      and 1 <= distance_toward(cell, span.side, far) <= span.reach + 1
+      and is_clear(self, cell, network, span, distance_toward(cell, span.side, far))
   } else {
     if @has(cell) { is_clear(self, cell, network, span, span.reach + 2) }
   }
 
   far = try @ends.next(cell, network, span)
-  if (far.x - cell.x).abs() + (far.y - cell.y).abs() <= span.reach + 1 { far } else { none }
+  if cell.distance_to(far) <= span.reach + 1 { far } else { none }
 }

@@ -98,10 +98,10 @@ fn Drag.likeliest_bend(self) -> Bend {
 
 // The distance between two Ints may not fit in one.
 fn Drag.travel(self) -> (i128, i128) {
-  (distance(@origin.x, @pointer.x), distance(@origin.y, @pointer.y))
+  (pixels_between(@origin.x, @pointer.x), pixels_between(@origin.y, @pointer.y))
 }
 
-fn distance(a: Int, b: Int) -> i128 { i128(max(a, b)) - i128(min(a, b)) }
+fn pixels_between(a: Int, b: Int) -> i128 { i128(max(a, b)) - i128(min(a, b)) }
 
 fn cell_at(point: Point, tile_size: TileSize) -> Cell {
   Cell { x: point.x.floor_div(tile_size), y: point.y.floor_div(tile_size) }

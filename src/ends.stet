@@ -1,7 +1,7 @@
 // An index of where crossings' ends are, so that finding the next one doesn't mean visiting every
 // cell in reach.
 
-import ./grid { Cell, Side, distance }
+import ./grid { Cell, Side, distance_toward }
 import ./piece { Span }
 
 // One row or column, as one network's spans of one kind and reach see it. The span is to the east
@@ -71,12 +71,13 @@ fn set_position(edit positions: List<Int>, position: Int, is_there: Bool) {
 // Finds the first end of this kind that a span from the cell would come to, however far off it is.
 internal fn Ends.next(self, cell: Cell, network: Str, span: Span) -> Cell? {
   claim if result is some(far) {
-    @has(far, network, span) and distance(cell, span.side, far) > 0
+    @has(far, network, span) and distance_toward(cell, span.side, far) > 0
   }
 
   claim every other: Cell {
-    if @has(other, network, span) and distance(cell, span.side, other) > 0 {
-      result is some(far) and distance(cell, span.side, far) <= distance(cell, span.side, other)
+    if @has(other, network, span) and distance_toward(cell, span.side, other) > 0 {
+      result is some(far)
+        and distance_toward(cell, span.side, far) <= distance_toward(cell, span.side, other)
     }
   }
 

@@ -25,6 +25,11 @@ pub fn Cell.toward(self, side: Side, distance: Int = 1) -> Cell {
   Cell { x: @x + side.dx * distance, y: @y + side.dy * distance }
 }
 
+// How many steps apart two cells are, along rows and columns.
+internal fn Cell.distance_to(self, other: Cell) -> Int {
+  (other.x - @x).abs() + (other.y - @y).abs()
+}
+
 // Whether the cell lies strictly between two others, in their row or column.
 internal fn Cell.is_between(self, a: Cell, b: Cell) -> Bool {
   (a.y == @y == b.y and min(a.x, b.x) < @x < max(a.x, b.x))

@@ -15,7 +15,7 @@ internal fn Change.taken_span(self) -> Span? {
 }
 
 // Whether a removal of this network may make the change there, and its refund is as it should be.
-internal spec fn is_sound(board: Board, network: Str, cell: Cell, change: Change) -> Bool {
+internal spec fn is_sound_change(board: Board, network: Str, cell: Cell, change: Change) -> Bool {
   board.piece_at(cell) == change.removes
     and change.removes.network == network
     and not change.removes.is_fixed
@@ -70,7 +70,7 @@ internal spec fn is_changed(before: Board, changes: Map<Cell, Change>, after: Bo
 // Works out what's left once the stop's sides are taken up. Returns none if the cell stays as it
 // is.
 internal fn change_at(board: Board, network: Str, stop: Stop) -> Change? {
-  claim if result is some(change) { is_sound(board, network, stop.cell, change) }
+  claim if result is some(change) { is_sound_change(board, network, stop.cell, change) }
 
   // A new piece keeps the other connections, and only a click empties a cell that a line runs
   // through by those.

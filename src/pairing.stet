@@ -3,8 +3,8 @@
 part proofs/pairing
 
 import ./board { Board }
-import ./grid { Cell, Side, distance }
-import ./leftover { Change, is_changed, is_sound }
+import ./grid { Cell, Side, distance_toward }
+import ./leftover { Change, is_changed, is_sound_change }
 import ./piece { Piece, Span }
 import ./spec/connections { adds_no_connection, ends_span, is_clear, is_connected }
 
@@ -14,7 +14,7 @@ internal spec fn separated(before: Board, after: Board, from: Cell, to: Cell, ce
   after.piece_at(from) is some(near)
     and near.span is some(span)
     and is_connected(after, from, span.side, to)
-    and 0 < distance(from, span.side, cell) < distance(from, span.side, to)
+    and 0 < distance_toward(from, span.side, cell) < distance_toward(from, span.side, to)
     and ends_span(before, cell, near.network, span)
 }
 
@@ -28,7 +28,7 @@ internal spec fn is_separator(before: Board, after: Board, cell: Cell) -> Bool {
 // pair. A row of such ends is only walked from the ends that stay, so a long one is quick.
 // A cell may be listed more than once.
 internal fn separators(board: Board, network: Str, changes: Map<Cell, Change>) -> List<Cell> {
-  proved require every cell, change in changes { is_sound(board, network, cell, change) }
+  proved require every cell, change in changes { is_sound_change(board, network, cell, change) }
 
   claim every after: Board {
     if is_changed(board, changes, after) {
@@ -71,7 +71,7 @@ fn row_starting_at(
   first: Cell,
   span: Span,
 ) -> List<Cell> {
-  proved require every cell, change in changes { is_sound(board, network, cell, change) }
+  proved require every cell, change in changes { is_sound_change(board, network, cell, change) }
 
   claim are_separators(board, changes, result)
   claim has_row(board, network, changes, first, span, result)
@@ -98,7 +98,7 @@ fn separators_from(
   changes: Map<Cell, Change>,
   from: Cell,
 ) -> List<Cell> {
-  proved require every cell, change in changes { is_sound(board, network, cell, change) }
+  proved require every cell, change in changes { is_sound_change(board, network, cell, change) }
 
   claim are_separators(board, changes, result)
   claim every after: Board {
@@ -115,11 +115,11 @@ fn separators_from(
   span = near.span else return []
   var taken = List<Cell>(), cell = from
   loop {
-    decreases board.width + board.height - distance(from, span.side, cell)
-    invariant board.has(cell) and (cell == from or distance(from, span.side, cell) > 0)
+    decreases board.width + board.height - distance_toward(from, span.side, cell)
+    invariant board.has(cell) and (cell == from or distance_toward(from, span.side, cell) > 0)
     invariant every other: Cell {
       taken.has(other)
-        == (0 < distance(from, span.side, other) <= distance(from, span.side, cell)
+        == (0 < distance_toward(from, span.side, other) <= distance_toward(from, span.side, cell)
           and ends_span(board, other, near.network, span))
     }
 
@@ -132,7 +132,7 @@ fn separators_from(
       back = span.side.opposite()
       is_pair = far.spans_toward(back)
         and near.opening(span.side).meets(far.opening(back))
-        and (cell.x - from.x).abs() + (cell.y - from.y).abs() <= span.reach + 1
+        and from.distance_to(cell) <= span.reach + 1
       if not is_pair { return [] }
       proof pair_has_separators(board, changes, from, cell, taken)
       return taken

@@ -46,7 +46,7 @@ pub fn Preview.new(
   claim result.run == run and result.network == network and result.is_one_way == is_one_way
   claim result.is_joining == is_joining
   claim result.price == result.ghosts.values().sum(ghost => ghost.price)
-  claim every cell, ghost in result.ghosts { is_sound(board, network, cell, ghost) }
+  claim every cell, ghost in result.ghosts { is_sound_ghost(board, network, cell, ghost) }
 
   // Nothing is laid off the run or off the board, and each blocker is on the run and gives its
   // cause.
@@ -144,7 +144,7 @@ pub fn Preview.new(
       preview.can_build() and preview.ghosts.is_empty()
     }
 
-    invariant every cell, ghost in preview.ghosts { is_sound(board, network, cell, ghost) }
+    invariant every cell, ghost in preview.ghosts { is_sound_ghost(board, network, cell, ghost) }
 
     invariant every cell, blocker in preview.blockers {
       run.covers(cell) and is_cause(board, network, cell, blocker)
@@ -181,7 +181,7 @@ pub fn Preview.new(
 }
 
 // Whether the ghost is one that a run of this network may lay there, and is priced as it should be.
-spec fn is_sound(board: Board, network: Str, cell: Cell, ghost: Ghost) -> Bool {
+spec fn is_sound_ghost(board: Board, network: Str, cell: Cell, ghost: Ghost) -> Bool {
   board.catalog.has(ghost.piece)
     and ghost.piece.network == network
     and not ghost.piece.is_fixed
@@ -236,7 +236,7 @@ pub fn Preview.commit(self, edit board: Board) -> Int fails CommitError {
 
   // Each piece is from the catalog, and replaces nothing but a piece of its own network.
   claim if succeeds {
-    every cell, ghost in @ghosts { is_sound(old board, @network, cell, ghost) }
+    every cell, ghost in @ghosts { is_sound_ghost(old board, @network, cell, ghost) }
   }
 
   claim board.catalog == (old board).catalog

@@ -5,7 +5,7 @@ part proofs/removal
 import ./board { Board }
 import ./fit { Blocker }
 import ./grid { Cell, Run, Stop, cell_has_stop }
-import ./leftover { Change, change_at, is_changed, is_sound, is_taken_up }
+import ./leftover { Change, change_at, is_changed, is_sound_change, is_taken_up }
 import ./pairing { is_separator, separators }
 import ./spec/connections { adds_no_connection }
 import ./spec/crossers {
@@ -31,14 +31,14 @@ pub fn Removal.can_remove(self) -> Bool { @blockers.is_empty() }
 pub fn Removal.new(board: Board, run: Run, network: Str) -> Removal {
   claim result.run == run and result.network == network
   claim result.refund == result.changes.values().sum(change => change.refund)
-  claim every cell, change in result.changes { is_sound(board, network, cell, change) }
+  claim every cell, change in result.changes { is_sound_change(board, network, cell, change) }
   claim stays_on_line(board, run, result.changes)
   claim every cell, change in result.changes { keeps_others(board, run, cell, change) }
 
   // The line is taken up, wherever the run isn't passing along one of the network's crossings.
   claim every stop: Stop {
     if board.has(run.start) and board.has(run.end) and run.has_stop(stop) {
-      is_spanned(board, run, network, stop.cell)
+      is_under_crossing(board, run, network, stop.cell)
         or is_taken_up(board, network, stop, result.changes.get(stop.cell))
     }
   }
@@ -93,7 +93,7 @@ pub fn Removal.new(board: Board, run: Run, network: Str) -> Removal {
 
 // Whether the cell is between the ends of one of the network's crossings, and one end is on the
 // run.
-spec fn is_spanned(board: Board, run: Run, network: Str, cell: Cell) -> Bool {
+spec fn is_under_crossing(board: Board, run: Run, network: Str, cell: Cell) -> Bool {
   any near: Cell {
     any far: Cell {
       run.covers(near)
@@ -105,12 +105,12 @@ spec fn is_spanned(board: Board, run: Run, network: Str, cell: Cell) -> Bool {
 }
 
 fn changes_along(board: Board, run: Run, network: Str) -> Map<Cell, Change> {
-  claim every cell, change in result { is_sound(board, network, cell, change) }
+  claim every cell, change in result { is_sound_change(board, network, cell, change) }
   claim every cell, change in result { keeps_others(board, run, cell, change) }
   claim stays_on_line(board, run, result)
   claim every stop: Stop {
     if run.has_stop(stop) {
-      is_spanned(board, run, network, stop.cell)
+      is_under_crossing(board, run, network, stop.cell)
         or is_taken_up(board, network, stop, result.get(stop.cell))
     }
   }
@@ -125,7 +125,7 @@ fn changes_along(board: Board, run: Run, network: Str) -> Map<Cell, Change> {
     invariant every at, made in changes {
       followed.has(at)
         and not _rest.has(at)
-        and is_sound(board, network, at, made)
+        and is_sound_change(board, network, at, made)
         and keeps_others(board, run, at, made)
     }
 
@@ -137,7 +137,7 @@ fn changes_along(board: Board, run: Run, network: Str) -> Map<Cell, Change> {
     changes[cell] = change
 
     // If the drag follows both ends of a crossing, each has lost its span's side already.
-    if far_end(board, cell, change) is some(far) and not followed.has(far.cell) {
+    if far_stop(board, cell, change) is some(far) and not followed.has(far.cell) {
       far_ends.push(far)
     }
   }
@@ -145,7 +145,7 @@ fn changes_along(board: Board, run: Run, network: Str) -> Map<Cell, Change> {
   for stop in far_ends {
     invariant every at, done in followed { is_taken_up(board, network, done, changes.get(at)) }
     invariant every at, made in changes {
-      is_sound(board, network, at, made) and keeps_others(board, run, at, made)
+      is_sound_change(board, network, at, made) and keeps_others(board, run, at, made)
     }
 
     invariant every far in far_ends { is_far_stop(board, run, followed, changes, far) }
@@ -154,7 +154,7 @@ fn changes_along(board: Board, run: Run, network: Str) -> Map<Cell, Change> {
     }
 
     if change_at(board, network, stop) is some(change) {
-      proof far_end_keeps_others(board, run, stop)
+      proof far_stop_keeps_others(board, run, stop)
       changes[stop.cell] = change
     }
   }
@@ -167,7 +167,9 @@ fn changes_along(board: Board, run: Run, network: Str) -> Map<Cell, Change> {
 fn followed_stops(board: Board, run: Run, network: Str) -> Map<Cell, Stop> {
   claim every cell, stop in result { stop.cell == cell and run.has_stop(stop) }
   claim every cell: Cell {
-    if run.covers(cell) { result.has(cell) or is_spanned(board, run, network, cell) }
+    if run.covers(cell) {
+      result.has(cell) or is_under_crossing(board, run, network, cell)
+    }
   }
 
   stops = run.stops()
@@ -176,14 +178,16 @@ fn followed_stops(board: Board, run: Run, network: Str) -> Map<Cell, Stop> {
   var followed = Map<Cell, Stop>()
   for at, stop in stops {
     invariant every done in 0..at {
-      followed.has(stops[done].cell) or is_spanned(board, run, network, stops[done].cell)
+      followed.has(stops[done].cell) or is_under_crossing(board, run, network, stops[done].cell)
     }
 
     if not forward[at] and not backward[at] { followed[stop.cell] = stop }
   }
 
   prove every cell: Cell {
-    if run.covers(cell) { followed.has(cell) or is_spanned(board, run, network, cell) }
+    if run.covers(cell) {
+      followed.has(cell) or is_under_crossing(board, run, network, cell)
+    }
   } by {
     cell_has_stop(run, stops, cell)
   }
@@ -203,7 +207,7 @@ fn passed_stops(
   proved require every stop in stops { run.covers(stop.cell) }
 
   claim result.size == stops.size and every at, is_passed in result {
-    if is_passed { is_spanned(board, run, network, stops[at].cell) }
+    if is_passed { is_under_crossing(board, run, network, stops[at].cell) }
   }
 
   var passed = List.filled(stops.size, false), crossing: (Cell, Cell)? = none
@@ -231,7 +235,7 @@ fn passed_stops(
 
 // If the change takes one end of a connected crossing, the other end loses its span's side, just as
 // if a drag had come along the span and stopped there. This returns that stop.
-fn far_end(board: Board, cell: Cell, change: Change) -> Stop? {
+fn far_stop(board: Board, cell: Cell, change: Change) -> Stop? {
   claim if result is some(far) and board.piece_at(cell) == change.removes {
     change.leaves?.span is none
       and is_pair(board, far.cell, cell)
@@ -270,7 +274,7 @@ pub fn Removal.commit(self, edit board: Board) -> Int fails RemovalError {
 
   // Only the network's pieces change, and each new one is from the catalog.
   claim if succeeds {
-    every cell, change in @changes { is_sound(old board, @network, cell, change) }
+    every cell, change in @changes { is_sound_change(old board, @network, cell, change) }
   }
 
   // The refund is exactly what the board has lost, so removing makes no money.

@@ -10,10 +10,11 @@ part proofs/followed, proofs/route
 import ./board { Board }
 import ./fit { Brush, Fit, Need, fit, price_to_lay }
 import ./grid {
-  Cell, Run, Stop, cell_has_stop, distance, next_stop_is_adjacent, stop_is_on_run, straight_between,
+  Cell, Run, Stop, cell_has_stop, distance_toward, next_stop_is_adjacent, stop_is_on_run,
+  straight_between,
 }
 import ./piece { Span }
-import ./spec/complete { direction, is_joined, is_path }
+import ./spec/complete { direction, has_path, is_path }
 import ./spec/connections { ends_span, is_connected }
 import ./spec/plans { all_met, cuts_nothing, is_chain, is_met, is_plan, is_step }
 
@@ -41,9 +42,9 @@ internal fn route(board: Board, brush: Brush, stops: [Stop]) -> List<Need> {
     if run.has_stops(stops) { is_plan(board, brush.network, run, result) }
   }
 
-  // A run that's already joined up needs only what's there.
+  // A run that already has a path needs only what's there.
   claim every run: Run {
-    if run.has_stops(stops) and is_joined(board, brush.network, run) {
+    if run.has_stops(stops) and has_path(board, brush.network, run) {
       all_met(board, brush.network, result)
     }
   }

@@ -7,7 +7,7 @@ import ./board { Board }
 import ./fit { Brush, Need, fit }
 import ./grid { Cell, Run, Side, Stop, cell_has_stop, stop_is_on_run, straight_between }
 import ./route { route }
-import ./spec/complete { direction, is_complete, is_joined, is_main_part, is_spanned, leads }
+import ./spec/complete { direction, has_path, is_complete, is_main_part, leads, leads_past }
 import ./spec/connections { is_connected }
 import ./spec/plans { all_met, is_plan, met_plan_is_path }
 
@@ -15,7 +15,7 @@ import ./spec/plans { all_met, is_plan, met_plan_is_path }
 // then it takes the reading that leaves the least to do. In a tie, it keeps to a crossing.
 internal fn trim(board: Board, brush: Brush, run: Run) -> Run {
   claim is_main_part(board, brush.network, run, result)
-  claim if is_complete(board, brush.network, run) { is_joined(board, brush.network, result) }
+  claim if is_complete(board, brush.network, run) { has_path(board, brush.network, result) }
 
   var choices = trimmings(board, brush.network, run)
   if choices.size > 1 { choices.retain(choice => is_reading(board, brush, choice)) }
@@ -30,7 +30,7 @@ fn trimmings(board: Board, network: Str, run: Run) -> List<Run> {
   claim every choice in result { is_main_part(board, network, run, choice) }
 
   claim every part: Run {
-    if is_main_part(board, network, run, part) and is_joined(board, network, part) {
+    if is_main_part(board, network, run, part) and has_path(board, network, part) {
       result.has(part)
     }
   }
@@ -49,7 +49,7 @@ fn trimmings(board: Board, network: Str, run: Run) -> List<Run> {
   }
 
   prove every part: Run {
-    if is_main_part(board, network, run, part) and is_joined(board, network, part) {
+    if is_main_part(board, network, run, part) and has_path(board, network, part) {
       choices.has(part)
     }
   } by {
@@ -109,7 +109,7 @@ fn trim_end(board: Board, network: Str, run: Run) -> List<Run> {
 // Whether a drag may mean this run. If it starts or stops under a crossing, that has to be on bare
 // ground, and it has to be able to pass that crossing's end on another one.
 fn is_reading(board: Board, brush: Brush, run: Run) -> Bool {
-  claim if is_joined(board, brush.network, run) { result }
+  claim if has_path(board, brush.network, run) { result }
 
   stops = run.stops()
   ends_in_way(board, brush.network, run).all(((ground, end)) => {
@@ -122,7 +122,7 @@ fn is_reading(board: Board, brush: Brush, run: Run) -> Bool {
 // Lists the crossings that the run starts or stops under, each as that cell and the end that's on
 // the run.
 fn ends_in_way(board: Board, network: Str, run: Run) -> List<(Cell, Cell)> {
-  claim if is_joined(board, network, run) { result.is_empty() }
+  claim if has_path(board, network, run) { result.is_empty() }
 
   starts = trim_start(board, network, run).map(part => (run.start, part.start))
   ends = trim_end(board, network, run).map(part => (run.end, part.end))
@@ -143,7 +143,7 @@ fn can_cross(board: Board, brush: Brush, stops: [Stop], takeoff: Stop, cell: Cel
 // Whether the run comes in to this stop by a crossing that passes its start.
 fn lands_past(board: Board, network: Str, start: Cell, stop: Stop) -> Bool {
   claim if result and board.piece_at(start)?.network != network {
-    any takeoff: Cell { is_spanned(board, network, takeoff, start, stop.cell) }
+    any takeoff: Cell { leads_past(board, network, takeoff, start, stop.cell) }
   }
 
   stop.entry is some(side)
@@ -155,7 +155,7 @@ fn lands_past(board: Board, network: Str, start: Cell, stop: Stop) -> Bool {
 // Whether the run leaves this stop by a crossing that passes its end.
 fn takes_off_before(board: Board, network: Str, end: Cell, stop: Stop) -> Bool {
   claim if result and board.piece_at(end)?.network != network {
-    any landing: Cell { is_spanned(board, network, stop.cell, end, landing) }
+    any landing: Cell { leads_past(board, network, stop.cell, end, landing) }
   }
 
   stop.exit is some(side)
@@ -167,10 +167,10 @@ fn takes_off_before(board: Board, network: Str, end: Cell, stop: Stop) -> Bool {
 // Counts the run's blockers, its distance in new spans, and the pieces that it would lay.
 fn work_left(board: Board, brush: Brush, run: Run) -> (Int, Int, Int) {
   claim result.0 >= 0 and result.1 >= 0 and result.2 >= 0
-  claim (result == (0, 0, 0)) == is_joined(board, brush.network, run)
+  claim (result == (0, 0, 0)) == has_path(board, brush.network, run)
 
   needs = route(board, brush, run.stops())
-  prove if all_met(board, brush.network, needs) { is_joined(board, brush.network, run) } by {
+  prove if all_met(board, brush.network, needs) { has_path(board, brush.network, run) } by {
     met_plan_is_path(board, board, brush.network, run, needs)
   }
 
@@ -194,7 +194,7 @@ fn distance_in_new_spans(board: Board, needs: [Need]) -> Int {
     (near, to) = (needs[at - 1], needs[at].stop.cell)
     from = near.stop.cell
     if near.span is some(span) and span.side == near.stop.exit and board.partner(from) != to {
-      total += (to.x - from.x).abs() + (to.y - from.y).abs()
+      total += from.distance_to(to)
     }
   }
 

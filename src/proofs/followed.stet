@@ -1,4 +1,4 @@
-// Shows that along a run that's already joined up, the best route is the one that's there. That
+// Shows that along a run that already has a path, the best route is the one that's there. That
 // one has no blockers, and any other would have to cut it.
 
 part of route
@@ -139,7 +139,7 @@ spec fn is_hop(board: Board, network: Str, stops: [Stop], from: Int, to: Int) ->
   0 <= from < to < stops.size
     and stops[from].exit is some(side)
     and stops[to].entry == side.opposite()
-    and distance(stops[from].cell, side, stops[to].cell) == to - from
+    and distance_toward(stops[from].cell, side, stops[to].cell) == to - from
     and is_connected(board, stops[from].cell, side, stops[to].cell)
     and board.piece_at(stops[from].cell) is some(near)
     and near.network == network
@@ -328,7 +328,7 @@ proof fn best_route_follows_path(board: Board, network: Str, stops: [Stop], rout
   spec needs = needs_through(routes, stops, stops.size)
 
   claim every run: Run {
-    if run.has_stops(stops) and is_joined(board, network, run) { all_met(board, network, needs) }
+    if run.has_stops(stops) and has_path(board, network, run) { all_met(board, network, needs) }
   }
 
   prove every run: Run {

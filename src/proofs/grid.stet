@@ -4,7 +4,7 @@ part of grid
 
 // How many cells lie from `from` to `to` in this direction. It's less than 1 if `to` isn't that
 // way.
-internal spec fn distance(from: Cell, side: Side, to: Cell) -> Int {
+internal spec fn distance_toward(from: Cell, side: Side, to: Cell) -> Int {
   match side {
     :north => if to.x == from.x { from.y - to.y } else { 0 }
     :south => if to.x == from.x { to.y - from.y } else { 0 }
@@ -59,14 +59,14 @@ internal proof fn next_stop_is_adjacent(run: Run, stops: [Stop], at: Int) {
 
   claim stops[at - 1].exit is some(side)
     and stops[at].entry == side.opposite()
-    and distance(stops[at - 1].cell, side, stops[at].cell) == 1
+    and distance_toward(stops[at - 1].cell, side, stops[at].cell) == 1
 }
 
 // A run has just one corner, so it's straight between any two stops where it heads the same way.
 internal proof fn straight_between(run: Run, stops: [Stop], from: Int, side: Side, to: Int) {
   require run.has_stops(stops), 0 <= from < to < stops.size
 
-  spec length = distance(stops[from].cell, side, stops[to].cell)
+  spec length = distance_toward(stops[from].cell, side, stops[to].cell)
 
   claim (length > 0) == (stops[from].exit == side and stops[to].entry == side.opposite())
   claim if length > 0 { length == to - from }

@@ -24,7 +24,7 @@ spec fn was_first(
   separated(before, after, from, to, cell)
     and after.piece_at(from)?.network == network
     and after.piece_at(from)?.span == span
-    and is_clear(before, from, network, span, distance(from, span.side, cell))
+    and is_clear(before, from, network, span, distance_toward(from, span.side, cell))
 }
 
 // Whether the row of separators that begins with this cell, and goes the span's way, has been
@@ -91,7 +91,7 @@ proof fn rows_are_all(
   after: Board,
   found: [Cell],
 ) {
-  require every cell, change in changes { is_sound(board, network, cell, change) }
+  require every cell, change in changes { is_sound_change(board, network, cell, change) }
   require is_changed(board, changes, after), are_separators(board, changes, found)
   require every first, change in changes { has_rows(board, network, changes, first, change, found) }
 
@@ -133,7 +133,7 @@ proof fn row_is_found(
   cell: Cell,
   probe: Cell,
 ) {
-  require every at, change in changes { is_sound(board, network, at, change) }
+  require every at, change in changes { is_sound_change(board, network, at, change) }
   require every first, change in changes { has_rows(board, network, changes, first, change, found) }
   require is_changed(board, changes, after)
   require separated(board, after, from, to, cell), separated(board, after, from, to, probe)
@@ -145,7 +145,7 @@ proof fn row_is_found(
   span = after.piece_at(from)?.span else return
   prove has_row(board, network, changes, probe, span, found)
   prove every nearer: Cell {
-    if 0 < distance(from, span.side, nearer) < distance(from, span.side, probe)
+    if 0 < distance_toward(from, span.side, nearer) < distance_toward(from, span.side, probe)
         and ends_span(board, nearer, network, span) {
       found.has(cell)
     }
@@ -163,7 +163,7 @@ proof fn unseparated_pair_was_connected(
   side: Side,
   to: Cell,
 ) {
-  require every cell, change in changes { is_sound(board, network, cell, change) }
+  require every cell, change in changes { is_sound_change(board, network, cell, change) }
   require is_changed(board, changes, after), is_connected(after, from, side, to)
   require every cell: Cell { not separated(board, after, from, to, cell) }
 

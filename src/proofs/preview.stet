@@ -31,7 +31,7 @@ proof fn ghosts_complete_run(
   require needs.size <= 1 << 48
   require every need in needs { is_answered(board, network, ghosts, need) }
   require every cell, ghost in ghosts {
-    is_sound(board, network, cell, ghost) and has_need(needs, cell)
+    is_sound_ghost(board, network, cell, ghost) and has_need(needs, cell)
   }
 
   require is_built(board, ghosts, after)

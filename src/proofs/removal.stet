@@ -19,7 +19,7 @@ spec fn is_far_stop(
   }
 }
 
-proof fn far_end_keeps_others(board: Board, run: Run, stop: Stop) {
+proof fn far_stop_keeps_others(board: Board, run: Run, stop: Stop) {
   require stop.exit is none, stop.entry == board.piece_at(stop.cell)?.span?.side
   require any near: Cell { run.covers(near) and is_pair(board, stop.cell, near) }
 

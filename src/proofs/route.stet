@@ -57,7 +57,7 @@ proof fn crossing_is_step(
   next_stop_is_adjacent(run, stops, crossing.takeoff + 1)
   straight_between(run, stops, crossing.takeoff, side, at)
   prove every cell: Cell {
-    if 0 < distance(near.stop.cell, side, cell) < at - crossing.takeoff {
+    if 0 < distance_toward(near.stop.cell, side, cell) < at - crossing.takeoff {
       not ends_span(board, cell, network, crossing.span)
     }
   } by {

@@ -5,13 +5,13 @@ part of trim
 spec fn can_start_at(board: Board, network: Str, run: Run, cell: Cell) -> Bool {
   opaque
 
-  run.covers(cell) and any takeoff: Cell { is_spanned(board, network, takeoff, run.start, cell) }
+  run.covers(cell) and any takeoff: Cell { leads_past(board, network, takeoff, run.start, cell) }
 }
 
 spec fn can_end_at(board: Board, network: Str, run: Run, cell: Cell) -> Bool {
   opaque
 
-  run.covers(cell) and any landing: Cell { is_spanned(board, network, cell, run.end, landing) }
+  run.covers(cell) and any landing: Cell { leads_past(board, network, cell, run.end, landing) }
 }
 
 spec fn is_start_choice(board: Board, network: Str, run: Run, choice: Run) -> Bool {
@@ -36,7 +36,7 @@ proof fn trims_combine(board: Board, network: Str, run: Run) {
 }
 
 proof fn joined_part_is_choice(board: Board, network: Str, run: Run, part: Run) {
-  require is_main_part(board, network, run, part), is_joined(board, network, part)
+  require is_main_part(board, network, run, part), has_path(board, network, part)
 
   claim board.piece_at(part.start)?.network == network
     and board.piece_at(part.end)?.network == network
@@ -58,7 +58,7 @@ proof fn landing_is_found(board: Board, network: Str, run: Run, stops: [Stop], c
   cell_has_stop(run, stops, cell)
   stop_is_on_run(run, stops, 0)
   prove every takeoff: Cell {
-    if is_spanned(board, network, takeoff, run.start, cell) {
+    if leads_past(board, network, takeoff, run.start, cell) {
       lands_past(board, network, run.start, stops[at])
     }
   } by {

@@ -1,7 +1,7 @@
 // Says what it means for a run to be complete.
 
 import ../board { Board }
-import ../grid { Cell, Run, Side, Stop, distance }
+import ../grid { Cell, Run, Side, Stop, distance_toward }
 import ./connections { connection_is_mutual, is_connected, keeps_connections }
 
 // Whether the network leads along the run from end to end, in the direction that it was dragged.
@@ -9,11 +9,12 @@ pub spec fn is_complete(board: Board, network: Str, run: Run) -> Bool {
   opaque
 
   any part: Run {
-    is_main_part(board, network, run, part) and is_joined(board, network, part)
+    is_main_part(board, network, run, part) and has_path(board, network, part)
   }
 }
 
-pub spec fn is_joined(board: Board, network: Str, run: Run) -> Bool {
+// Whether it does so from the run's very first cell to its very last.
+pub spec fn has_path(board: Board, network: Str, run: Run) -> Bool {
   opaque
 
   any path: List<Cell> { is_path(board, network, run, path) }
@@ -45,13 +46,13 @@ pub spec fn is_main_part(board: Board, network: Str, run: Run, part: Run) -> Boo
     and run.covers(part.end)
     and run.position(part.start) <= run.position(part.end)
     and (part.start == run.start
-      or any takeoff: Cell { is_spanned(board, network, takeoff, run.start, part.start) })
+      or any takeoff: Cell { leads_past(board, network, takeoff, run.start, part.start) })
     and (part.end == run.end
-      or any landing: Cell { is_spanned(board, network, part.end, run.end, landing) })
+      or any landing: Cell { leads_past(board, network, part.end, run.end, landing) })
 }
 
 // Whether a crossing leads past the cell, and the network has no piece of its own there.
-pub spec fn is_spanned(
+pub spec fn leads_past(
   board: Board,
   network: Str,
   takeoff: Cell,
@@ -62,7 +63,7 @@ pub spec fn is_spanned(
 
   side = direction(takeoff, landing)
   leads(board, network, takeoff, landing)
-    and 0 < distance(takeoff, side, cell) < distance(takeoff, side, landing)
+    and 0 < distance_toward(takeoff, side, cell) < distance_toward(takeoff, side, landing)
     and board.piece_at(cell)?.network != network
 }
 
@@ -112,8 +113,8 @@ pub proof fn main_part_survives(before: Board, after: Board, network: Str, run: 
   prove every from: Cell {
     every cell: Cell {
       every to: Cell {
-        if is_spanned(before, network, from, cell, to) and not part.covers(cell) {
-          is_spanned(after, network, from, cell, to)
+        if leads_past(before, network, from, cell, to) and not part.covers(cell) {
+          leads_past(after, network, from, cell, to)
         }
       }
     }

@@ -1,7 +1,7 @@
 // Says what a connection is, and which changes leave every one intact.
 
 import ../board { Board }
-import ../grid { Cell, Side, distance }
+import ../grid { Cell, Side, distance_toward }
 import ../piece { Piece, Span }
 
 // Whether the piece at `from` is connected, by this side, to the piece at `to`.
@@ -17,17 +17,19 @@ pub spec fn would_connect(board: Board, near: Piece, from: Cell, side: Side, to:
     and near.opening(side).meets(far.opening(back))
     and if near.span is some(span) and span.side == side {
       far.span == span.reversed()
-        and 1 <= distance(from, side, to) <= span.reach + 1
-        and is_clear(board, from, near.network, span, distance(from, side, to))
+        and 1 <= distance_toward(from, side, to) <= span.reach + 1
+        and is_clear(board, from, near.network, span, distance_toward(from, side, to))
     } else {
-      distance(from, side, to) == 1 and not far.spans_toward(back)
+      distance_toward(from, side, to) == 1 and not far.spans_toward(back)
     }
 }
 
 // Whether nothing would end a span from this cell before it had gone `length` cells.
 pub spec fn is_clear(board: Board, from: Cell, network: Str, span: Span, length: Int) -> Bool {
   every cell: Cell {
-    if 0 < distance(from, span.side, cell) < length { not ends_span(board, cell, network, span) }
+    if 0 < distance_toward(from, span.side, cell) < length {
+      not ends_span(board, cell, network, span)
+    }
   }
 }
 
@@ -44,7 +46,7 @@ pub spec fn is_outside_pairs(board: Board, cell: Cell, network: Str, span: Span)
     every side: Side {
       every to: Cell {
         if is_connected(board, from, side, to) and ends_span(board, from, network, span) {
-          not (0 < distance(from, side, cell) < distance(from, side, to))
+          not (0 < distance_toward(from, side, cell) < distance_toward(from, side, to))
         }
       }
     }
@@ -134,7 +136,7 @@ proof fn connection_survives(before: Board, after: Board, from: Cell, side: Side
   connection_is_mutual(before, from, side, to)
   if before.piece_at(from) is some(near) and near.span is some(span) and span.side == side {
     prove every cell: Cell {
-      if 0 < distance(from, side, cell) < distance(from, side, to) {
+      if 0 < distance_toward(from, side, cell) < distance_toward(from, side, to) {
         not ends_span(after, cell, near.network, span)
       }
     } by {

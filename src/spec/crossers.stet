@@ -2,7 +2,7 @@
 
 import ../board { Board }
 import ../grid { Cell, Run, Side }
-import ../leftover { Change, is_changed, is_sound }
+import ../leftover { Change, is_changed, is_sound_change }
 import ./connections { connection_is_mutual, is_connected }
 
 // Whether a line comes into the cell by one side and goes out by another.
@@ -102,7 +102,7 @@ pub proof fn crossers_survive(
     is_changed(before, changes, after),
     stays_on_line(before, run, changes)
   require every cell, change in changes {
-    is_sound(before, network, cell, change) and keeps_others(before, run, cell, change)
+    is_sound_change(before, network, cell, change) and keeps_others(before, run, cell, change)
   }
 
   claim keeps_crossers(before, run, after)
@@ -137,7 +137,7 @@ proof fn side_survives(
 ) {
   require is_changed(before, changes, after), stays_on_line(before, run, changes)
   require every at, change in changes {
-    is_sound(before, network, at, change) and keeps_others(before, run, at, change)
+    is_sound_change(before, network, at, change) and keeps_others(before, run, at, change)
   }
 
   require run.covers(cell), not run.passes(cell, side), after.piece_at(cell) is not none
@@ -179,7 +179,7 @@ proof fn kept_sides_stay_connected(
   to: Cell,
 ) {
   require is_changed(before, changes, after), is_connected(before, from, side, to)
-  require every cell, change in changes { is_sound(before, network, cell, change) }
+  require every cell, change in changes { is_sound_change(before, network, cell, change) }
   require after.piece_at(from) is some(near) and near.opening(side) != :closed
   require after.piece_at(to) is some(far) and far.opening(side.opposite()) != :closed
 

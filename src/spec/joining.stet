@@ -2,7 +2,7 @@
 
 import ../board { Board }
 import ../fit { Fit }
-import ../grid { Cell, Side, distance }
+import ../grid { Cell, Side, distance_toward }
 import ../piece { Piece }
 import ./connections { is_connected }
 
@@ -11,7 +11,7 @@ import ./connections { is_connected }
 pub spec fn is_joiner(board: Board, cell: Cell, piece: Piece) -> Bool {
   piece.span is none and board.piece_at(cell)?.span is none and any side: Side {
     any to: Cell {
-      distance(cell, side, to) == 1
+      distance_toward(cell, side, to) == 1
         and board.piece_at(to) is some(neighbor)
         and neighbor.network == piece.network
         and piece.opening(side).meets(neighbor.opening(side.opposite()))

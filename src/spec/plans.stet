@@ -1,8 +1,8 @@
-// Says what a route has to be like for its pieces to join up.
+// Says what a route has to be like for its pieces to make a path.
 
 import ../board { Board }
 import ../fit { Need }
-import ../grid { Cell, Run, distance }
+import ../grid { Cell, Run, distance_toward }
 import ../piece { Piece }
 import ./complete { is_path, leads }
 import ./connections { is_clear, is_connected, is_outside_pairs }
@@ -32,7 +32,7 @@ pub spec fn is_step(board: Board, network: Str, from: Need, to: Need) -> Bool {
   opaque
 
   side = from.stop.exit else return false
-  length = distance(from.stop.cell, side, to.stop.cell)
+  length = distance_toward(from.stop.cell, side, to.stop.cell)
   to.stop.entry == side.opposite()
     and if from.span is some(span) and span.side == side {
       to.span == span.reversed()

@@ -2,7 +2,7 @@
 
 import ../board { Board }
 import ../fit { Need }
-import ../grid { Cell, Run, Side, Stop, distance }
+import ../grid { Cell, Run, Side, Stop, distance_toward }
 import ../piece { Piece }
 import ./connections { is_connected, would_connect }
 import ./plans { has_need, is_plan, is_step }
@@ -73,7 +73,8 @@ pub proof fn fair_plan_narrows_nothing(
   prove every at in 0..needs.size {
     every side: Side {
       every cell: Cell {
-        if distance(needs[at].stop.cell, side, cell) > 0 and not needs[at].stop.has_side(side) {
+        if distance_toward(needs[at].stop.cell, side, cell) > 0
+            and not needs[at].stop.has_side(side) {
           after.piece_at(cell) == before.piece_at(cell)
         }
       }
@@ -93,7 +94,7 @@ proof fn spare_side_faces_no_need(
   cell: Cell,
 ) {
   require is_plan(board, network, run, needs), 0 <= at < needs.size
-  require distance(needs[at].stop.cell, side, cell) > 0, not needs[at].stop.has_side(side)
+  require distance_toward(needs[at].stop.cell, side, cell) > 0, not needs[at].stop.has_side(side)
 
   claim not has_need(needs, cell)
 
