@@ -2,9 +2,9 @@
 
 pub module
 
+import ./src/blocker
 import ./src/board
 import ./src/drag
-import ./src/fit
 import ./src/grid
 import ./src/leftover
 import ./src/piece
@@ -30,7 +30,7 @@ pub type Obstacle = board.Obstacle
 pub type PlaceError = board.PlaceError
 pub type Board = board.Board
 
-pub type Blocker = fit.Blocker
+pub type Blocker = blocker.Blocker
 pub type Ghost = preview.Ghost
 pub type Preview = preview.Preview
 pub type CommitError = preview.CommitError

@@ -1,5 +1,6 @@
 // Chooses the piece for one cell of a run.
 
+import ./blocker { Blocker, is_cause }
 import ./board { Board }
 import ./grid { Cell, Side, Stop }
 import ./piece { Opening, Piece, Price, Span }
@@ -7,26 +8,6 @@ import ./spec/connections { is_harmless }
 import ./spec/joining { is_joined_fit }
 import ./spec/plans { cuts_nothing, is_met, meets_need }
 import ./spec/two_way { is_two_way_run, opens_fairly }
-
-// Why a cell prevents building.
-pub table Blocker | message: Str {
-  off_board       | "is off the board"
-  obstacle        | "has an obstacle"
-  other_network   | "has a piece of another network"
-  wrong_way       | "flows the other way"
-  crossing        | "has a crossing that the run can't follow"
-  no_piece        | "needs a piece that the catalog doesn't have"
-}
-
-// Whether the blocker fits what the cell holds. This doesn't tell the last three kinds apart.
-internal spec fn is_cause(board: Board, network: Str, cell: Cell, blocker: Blocker) -> Bool {
-  opaque
-
-  (blocker == :off_board) != board.has(cell)
-    and (blocker == :obstacle) == (board.obstacle_at(cell) is not none)
-    and (blocker == :other_network)
-      == (board.piece_at(cell) is some(piece) and piece.network != network)
-}
 
 // What a run is laying.
 internal data Brush { network: Text, is_one_way: Bool }

@@ -2,8 +2,9 @@
 
 part proofs/joining, proofs/preview
 
+import ./blocker { Blocker, are_off_board_ends, is_cause, off_board_ends }
 import ./board { Board }
-import ./fit { Blocker, Brush, Fit, Need, fit, fit_joining, is_cause, price_to_lay }
+import ./fit { Brush, Fit, Need, fit, fit_joining, price_to_lay }
 import ./grid { Cell, Run, Stop, next_stop_is_adjacent }
 import ./piece { Piece, Price }
 import ./route { route }
@@ -55,8 +56,10 @@ pub fn Preview.new(
     run.covers(cell) and is_cause(board, network, cell, blocker)
   }
 
-  claim board.has(run.start) or result.blockers.has(run.start)
-  claim board.has(run.end) or result.blockers.has(run.end)
+  // An end that's off the board is blocked. Then nothing else is, and there are no ghosts.
+  claim if not (board.has(run.start) and board.has(run.end)) {
+    result.ghosts.is_empty() and are_off_board_ends(board, run, result.blockers)
+  }
 
   // A run that's already complete changes nothing and costs nothing.
   claim if is_complete(board, network, run) {
@@ -91,10 +94,6 @@ pub fn Preview.new(
     (every need in planned {
       follows(board, result, need.stop.cell, fit(board, asked, need))
     }) and every cell: Cell { has_need(planned, cell) or shows(board, result, cell, :keep) }
-  } else {
-    every cell: Cell {
-      shows(board, result, cell, off_board_choice(board, run, cell))
-    }
   }
 
   proof complete_run_is_on_board(board, network, run)
@@ -106,9 +105,12 @@ pub fn Preview.new(
     laid_run_is_complete(board, network, run, laid)
   }
 
-  var preview = Preview { run, network, is_one_way, is_joining }
-  for cell in [run.start, run.end] {
-    if not board.has(cell) { preview.blockers[cell] = :off_board }
+  var preview = Preview {
+    run,
+    network,
+    is_one_way,
+    is_joining,
+    blockers: off_board_ends(board, run),
   }
 
   if not preview.can_build() { return preview }

@@ -2,8 +2,8 @@
 
 part proofs/removal
 
+import ./blocker { Blocker, are_off_board_ends, off_board_ends }
 import ./board { Board }
-import ./fit { Blocker }
 import ./grid { Cell, Run, Stop, cell_has_stop }
 import ./leftover { Change, change_at, is_changed, is_sound_change, is_taken_up }
 import ./pairing { is_separator, separators }
@@ -45,14 +45,7 @@ pub fn Removal.new(board: Board, run: Run, network: Str) -> Removal {
 
   // An end that's off the board is blocked. Then nothing else is, and there are no changes.
   claim if not (board.has(run.start) and board.has(run.end)) {
-    result.changes.is_empty() and every cell: Cell {
-      result.blockers.get(cell)
-        == if (cell == run.start or cell == run.end) and not board.has(cell) {
-          some(Blocker.off_board)
-        } else {
-          none
-        }
-    }
+    result.changes.is_empty() and are_off_board_ends(board, run, result.blockers)
   }
 
   // Otherwise the blockers are just the ends that are taken from between a new pair.
@@ -71,10 +64,8 @@ pub fn Removal.new(board: Board, run: Run, network: Str) -> Removal {
     }
   }
 
-  var removal = Removal { run, network }
-  if not board.has(run.start) { removal.blockers[run.start] = :off_board }
-  if not board.has(run.end) { removal.blockers[run.end] = :off_board }
-  if not (board.has(run.start) and board.has(run.end)) { return removal }
+  var removal = Removal { run, network, blockers: off_board_ends(board, run) }
+  if not removal.can_remove() { return removal }
 
   removal.changes = changes_along(board, run, network)
   blocked = separators(board, network, removal.changes)

@@ -38,12 +38,3 @@ spec fn follows(board: Board, preview: Preview, cell: Cell, off: Fit) -> Bool {
       is_joined_fit(board, cell, off, on) and shows(board, preview, cell, on)
     })
 }
-
-// What a cell gets when one of the run's ends is off the board.
-spec fn off_board_choice(board: Board, run: Run, cell: Cell) -> Fit {
-  if (cell == run.start or cell == run.end) and not board.has(cell) {
-    :blocked(:off_board)
-  } else {
-    :keep
-  }
-}
