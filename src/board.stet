@@ -155,6 +155,12 @@ pub fn Board.partner(self, cell: Cell) -> Cell? {
   @partner_for(cell, try @piece_at(cell))
 }
 
+// Returns where a connected crossing of the network leads, if one leaves the cell by this side.
+internal fn Board.far_end(self, cell: Cell, network: Str, side: Side) -> Cell? {
+  piece = try @piece_at(cell)
+  if piece.network == network and piece.spans_toward(side) { @partner(cell) } else { none }
+}
+
 // Returns the end that the piece would pair with, if it stood in this cell.
 internal fn Board.partner_for(self, cell: Cell, piece: Piece) -> Cell? {
   span = try piece.span

@@ -89,7 +89,7 @@ pub fn Preview.new(
 
   // Whatever the setting, the preview follows the same route, and only joining departs from `fit`.
   spec asked = Brush(board.catalog, network, is_one_way)
-  spec planned = route(board, asked, trim(board, asked, run).stops())
+  spec planned = route(board, asked, trim(board, asked, run).stops()).needs
   claim if board.has(run.start) and board.has(run.end) {
     (every need in planned {
       follows(board, result, need.stop.cell, fit(board, asked, need))
@@ -117,7 +117,7 @@ pub fn Preview.new(
 
   brush = Brush(board.catalog, network, is_one_way)
   part = trim(board, brush, run)
-  needs = route(board, brush, part.stops())
+  needs = route(board, brush, part.stops()).needs
   prove is_plan(board, network, part, needs)
   proof plan_stays_on_run(board, network, run, part, needs)
 

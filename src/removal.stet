@@ -214,10 +214,9 @@ fn passed_stops(
       continue
     }
 
-    piece = board.piece_at(stop.cell) else continue
     onward = if is_backward { stop.entry } else { stop.exit }
-    if piece.network == network and onward is some(side) and piece.spans_toward(side) {
-      crossing = board.partner(stop.cell).map(far => (stop.cell, far))
+    if onward is some(side) and board.far_end(stop.cell, network, side) is some(far) {
+      crossing = (stop.cell, far)
     }
   }
 

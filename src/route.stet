@@ -21,7 +21,7 @@ import ./spec/plans { all_met, cuts_nothing, is_chain, is_met, is_plan, is_step 
 // The fields are in order of importance, and less is better. So a run leaves the ground only where
 // it has to, even if a crossing would be cheaper. Only new crossings add to the distance, or a long
 // one that's already there would lose to two short ones past its ends.
-data Cost { blockers: Int = 0, distance_spanned: Int = 0, price: Int = 0 }
+internal data Cost { blockers: Int = 0, distance_spanned: Int = 0, price: Int = 0 }
 
 Cost is Ordered
 
@@ -35,17 +35,24 @@ data Route { cost: Cost, crossing: Crossing? = none }
 // for that end is slow, so its price is only added once it might be part of the best route.
 data Takeoff { at: Size, cost: Cost, is_priced: Bool = false }
 
-// Lists, in order, the stops that need a piece. Those that a crossing passes are left out.
-internal fn route(board: Board, brush: Brush, stops: [Stop]) -> List<Need> {
+// The stops that need a piece, in order, and what they cost. Those that a crossing passes are left
+// out.
+internal data Plan { needs: List<Need>, cost: Cost }
+
+internal fn route(board: Board, brush: Brush, stops: [Stop]) -> Plan {
+  claim result.cost.blockers >= 0 and result.cost.distance_spanned >= 0
+
   // No stop is left out unless a crossing passes it.
   claim every run: Run {
-    if run.has_stops(stops) { is_plan(board, brush.network, run, result) }
+    if run.has_stops(stops) { is_plan(board, brush.network, run, result.needs) }
   }
 
   // A run that already has a path needs only what's there.
   claim every run: Run {
     if run.has_stops(stops) and has_path(board, brush.network, run) {
-      all_met(board, brush.network, result)
+      all_met(board, brush.network, result.needs)
+        and result.cost.blockers == 0
+        and result.cost.distance_spanned == 0
     }
   }
 
@@ -59,6 +66,7 @@ internal fn route(board: Board, brush: Brush, stops: [Stop]) -> List<Need> {
     // through.
     invariant all_land(board, brush.network, stops, routes)
       and all_weigh_blockers(board, brush.network, stops, routes)
+    invariant all_count_distance(board, brush.network, stops, routes)
 
     best = next_route(board, brush, stops, routes, longest, edit takeoffs)
     routes.push(best)
@@ -74,7 +82,7 @@ internal fn route(board: Board, brush: Brush, stops: [Stop]) -> List<Need> {
 
   proof best_route_is_plan(board, brush.network, stops, routes)
   proof best_route_follows_path(board, brush.network, stops, routes)
-  needs_of(routes, stops)
+  Plan { needs: needs_of(routes, stops), cost: routes[stops.size].cost }
 }
 
 // Finds the best route through the first stop that has none.
@@ -86,7 +94,7 @@ fn next_route(
   longest: [Crossing],
   edit takeoffs: [Heap<Takeoff>],
 ) -> Route {
-  proved require 0 < routes.size <= stops.size, every each in routes { each.cost.blockers >= 0 }
+  proved require 0 < routes.size <= stops.size, has_no_negative_cost(routes)
   proved require every crossing in longest {
     is_longest(board, brush.network, stops, crossing, routes.size - 1)
   }
@@ -98,6 +106,7 @@ fn next_route(
   }
 
   claim counts_blockers(board, brush.network, stops, routes, result)
+  claim counts_distance(board, brush.network, stops, routes, result)
   claim avoids_blockers(board, brush.network, stops, routes, result)
 
   at = routes.size - 1
@@ -107,6 +116,7 @@ fn next_route(
   spec first = best
   for tried, crossing in longest {
     invariant 0 <= best.cost.blockers <= first.cost.blockers
+    invariant counts_distance(board, brush.network, stops, routes, best)
     invariant every built in longest[..tried] {
       if built.takeoff < at
           and is_bridge(board, brush.network, stops, built, at)
@@ -149,16 +159,13 @@ fn spans_of(board: Board, brush: Brush) -> List<Span> {
 fn can_pass(board: Board, brush: Brush, takeoff: Cell, stop: Stop, span: Span) -> Bool {
   stop.entry == span.side.opposite()
     and stop.exit == span.side
-    and (board.obstacle_at(stop.cell) != :solid or is_paired(board, brush, takeoff, span))
+    and (board.obstacle_at(stop.cell) != :solid or is_built(board, brush, takeoff, span))
     and not (board.piece_at(stop.cell) is some(piece) and piece.stops_span(brush.network, span))
 }
 
 // Whether a connected crossing with this span already leaves from the cell.
-fn is_paired(board: Board, brush: Brush, cell: Cell, span: Span) -> Bool {
-  board.piece_at(cell) is some(piece)
-    and piece.network == brush.network
-    and piece.span == span
-    and board.partner(cell) is not none
+fn is_built(board: Board, brush: Brush, cell: Cell, span: Span) -> Bool {
+  board.piece_at(cell)?.span == span and board.far_end(cell, brush.network, span.side) is not none
 }
 
 // Improves on `best`, if it can, with a crossing that lands on the first stop that has no route.
@@ -171,10 +178,13 @@ fn try_landing(
   edit takeoffs: Heap<Takeoff>,
   edit best: Route,
 ) {
-  proved require 0 < routes.size <= stops.size, every each in routes { each.cost.blockers >= 0 }
+  proved require 0 < routes.size <= stops.size, has_no_negative_cost(routes)
   proved require counts_blockers(board, brush.network, stops, routes, best)
+  proved require counts_distance(board, brush.network, stops, routes, best)
+  proved require is_longest(board, brush.network, stops, longest, routes.size - 1)
 
   claim counts_blockers(board, brush.network, stops, routes, best)
+  claim counts_distance(board, brush.network, stops, routes, best)
   claim best.cost.blockers <= (old best).cost.blockers
   claim if is_bridge(board, brush.network, stops, longest, routes.size - 1) {
     best.cost.blockers <= routes[longest.takeoff].cost.blockers
@@ -192,8 +202,8 @@ fn try_landing(
   takeoffs.push(Takeoff { at: landing - 1, cost: routes[landing - 1].cost }, is_better)
 
   // No new crossing can start inside a pair of its own kind.
-  is_built = is_paired(board, brush, stops[earliest].cell, span)
-  takeoff = if is_built {
+  is_old = is_built(board, brush, stops[earliest].cell, span)
+  takeoff = if is_old {
     earliest
   } else {
     best_takeoff(board, brush, stops[..landing], span, earliest, best.cost, edit takeoffs)
@@ -205,7 +215,7 @@ fn try_landing(
   if near is :blocked(_) or far is :blocked(_) { return }
 
   var cost = routes[takeoff].cost
-  if not is_built { cost.distance_spanned += landing - takeoff }
+  if not is_old { cost.distance_spanned += landing - takeoff }
   cost = cost.plus(board, stops[takeoff].cell, near).plus(board, stops[landing].cell, far)
   if cost < best.cost { best = Route { cost, crossing: Crossing { takeoff, span } } }
 }

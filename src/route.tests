@@ -58,16 +58,18 @@ fn total(board: Board, brush: Brush, needs: [Need]) -> (Int, Int, Int) {
 
 const marks = "......~~~#│─→↓╞╡▷▶"
 
-test "no other route is better" (picks: [u8; 9], is_road: Bool) {
+test "no other route is better, and its cost is that of its needs" (picks: [u8; 9], is_road: Bool) {
   var picture = ""
   for pick in picks {
     picture.push_char(marks.char_list()[Int(pick) % marks.char_count()])
   }
 
   span = Span { kind: "plank", reach: 1, side: :east }
-  plank = Piece { name: "ramp", network: "road", price: 2, west: :two_way, east: :two_way, span }
+  plank = Piece { name: "plank", network: "road", price: 2, west: :two_way, east: :two_way, span }
   board = sample.board_from(picture, sample.catalog() + plank.rotations())
   brush = Brush(board.catalog, if is_road { "road" } else { "belt" }, false)
   stops = Run { start: Cell { x: 0, y: 0 }, end: Cell { x: 8, y: 0 } }.stops()
-  expect total(board, brush, route(board, brush, stops)) == least_cost(board, brush, stops)
+  Plan { needs, cost } = route(board, brush, stops)
+  expect total(board, brush, needs) == least_cost(board, brush, stops)
+  expect total(board, brush, needs) == (cost.blockers, cost.distance_spanned, cost.price)
 }

@@ -5,11 +5,10 @@ part proofs/trim
 
 import ./board { Board }
 import ./fit { Brush, Need, fit }
-import ./grid { Cell, Run, Side, Stop, cell_has_stop, stop_is_on_run, straight_between }
-import ./route { route }
+import ./grid { Cell, Run, Stop, cell_has_stop, stop_is_on_run, straight_between }
+import ./route { Plan, route }
 import ./spec/complete { direction, has_path, is_complete, is_main_part, leads, leads_past }
-import ./spec/connections { is_connected }
-import ./spec/plans { all_met, is_plan, met_plan_is_path }
+import ./spec/plans { all_met, met_plan_is_path }
 
 // Chooses the part of the run that the drag means. Crossings of different kinds can overlap, and
 // then it takes the reading that leaves the least to do. In a tie, it keeps to a crossing.
@@ -132,7 +131,7 @@ fn ends_in_way(board: Board, network: Str, run: Run) -> List<(Cell, Cell)> {
 // Whether the run can get past the cell on a crossing that already leaves from this stop.
 fn can_cross(board: Board, brush: Brush, stops: [Stop], takeoff: Stop, cell: Cell) -> Bool {
   takeoff.exit is some(side)
-    and far_end(board, brush.network, takeoff.cell, side) is some(far)
+    and board.far_end(takeoff.cell, brush.network, side) is some(far)
     and cell.is_between(takeoff.cell, far)
     and stops.first_where(stop => stop.cell == far) is some(landing)
     and [takeoff, landing].all(stop => {
@@ -147,7 +146,7 @@ fn lands_past(board: Board, network: Str, start: Cell, stop: Stop) -> Bool {
   }
 
   stop.entry is some(side)
-    and far_end(board, network, stop.cell, side) is some(takeoff)
+    and board.far_end(stop.cell, network, side) is some(takeoff)
     and start.is_between(takeoff, stop.cell)
     and flows(board, takeoff, stop.cell)
 }
@@ -159,52 +158,35 @@ fn takes_off_before(board: Board, network: Str, end: Cell, stop: Stop) -> Bool {
   }
 
   stop.exit is some(side)
-    and far_end(board, network, stop.cell, side) is some(landing)
+    and board.far_end(stop.cell, network, side) is some(landing)
     and end.is_between(stop.cell, landing)
     and flows(board, stop.cell, landing)
 }
 
-// Counts the run's blockers, its distance in new spans, and the pieces that it would lay.
-fn work_left(board: Board, brush: Brush, run: Run) -> (Int, Int, Int) {
-  claim result.0 >= 0 and result.1 >= 0 and result.2 >= 0
-  claim (result == (0, 0, 0)) == has_path(board, brush.network, run)
+// What it would take to build a run. The fields are in order of importance, and less is better.
+data Work {
+  blockers: Int = 0,
+  distance_spanned: Int = 0,
+  // Blocked cells count here too, which changes no order, since they've been compared already.
+  missing_pieces: Int = 0,
+}
 
-  needs = route(board, brush, run.stops())
+Work is Ordered
+
+fn work_left(board: Board, brush: Brush, run: Run) -> Work {
+  claim result.blockers >= 0 and result.distance_spanned >= 0 and result.missing_pieces >= 0
+  claim (result == Work {}) == has_path(board, brush.network, run)
+
+  Plan { needs, cost } = route(board, brush, run.stops())
   prove if all_met(board, brush.network, needs) { has_path(board, brush.network, run) } by {
     met_plan_is_path(board, board, brush.network, run, needs)
   }
 
-  proof met_plan_has_no_new_span(board, brush.network, run, needs)
-  fits = needs.map(need => fit(board, brush, need))
-  (
-    fits.count(each => each is :blocked(_)),
-    distance_in_new_spans(board, needs),
-    fits.count(each => each is :lay(_)),
-  )
-}
-
-fn distance_in_new_spans(board: Board, needs: [Need]) -> Int {
-  claim result >= 0
-  claim if every at in 1..needs.size { is_old_step(board, needs[at - 1], needs[at]) } {
-    result == 0
+  Work {
+    blockers: cost.blockers,
+    distance_spanned: cost.distance_spanned,
+    missing_pieces: needs.count(need => fit(board, brush, need) is not :keep),
   }
-
-  var total = 0
-  for at in 1..needs.size {
-    (near, to) = (needs[at - 1], needs[at].stop.cell)
-    from = near.stop.cell
-    if near.span is some(span) and span.side == near.stop.exit and board.partner(from) != to {
-      total += from.distance_to(to)
-    }
-  }
-
-  total
-}
-
-// Returns where a crossing of the network leads from this side of the cell.
-fn far_end(board: Board, network: Str, cell: Cell, side: Side) -> Cell? {
-  piece = try board.piece_at(cell)
-  if piece.network == network and piece.spans_toward(side) { board.partner(cell) } else { none }
 }
 
 // Whether a pair can be passed in this direction.

@@ -112,6 +112,40 @@ spec fn all_weigh_blockers(board: Board, network: Str, stops: [Stop], routes: [R
   }
 }
 
+spec fn has_no_negative_cost(routes: [Route]) -> Bool {
+  every each in routes { each.cost.blockers >= 0 and each.cost.distance_spanned >= 0 }
+}
+
+// Whether the route has spanned no more than the one that it extends, unless its crossing is new.
+spec fn counts_distance(
+  board: Board,
+  network: Str,
+  stops: [Stop],
+  earlier: [Route],
+  next: Route,
+) -> Bool {
+  opaque
+
+  at = earlier.size - 1
+  at >= 0
+    and next.cost.distance_spanned >= 0
+    and if next.crossing is some(last) {
+      if last.takeoff < at and is_bridge(board, network, stops, last, at) {
+        next.cost.distance_spanned == earlier[last.takeoff].cost.distance_spanned
+      }
+    } else {
+      next.cost.distance_spanned == earlier[at].cost.distance_spanned
+    }
+}
+
+spec fn all_count_distance(board: Board, network: Str, stops: [Stop], routes: [Route]) -> Bool {
+  opaque
+
+  routes.size > 0 and routes[0].cost.distance_spanned == 0 and every covered in 1..routes.size {
+    counts_distance(board, network, stops, routes[..covered], routes[covered])
+  }
+}
+
 // Whether the path is on the ground after this many stops.
 spec fn is_grounded(board: Board, stops: [Stop], path: [Cell], covered: Int) -> Bool {
   opaque
@@ -290,17 +324,20 @@ proof fn open_route_follows_path(
 ) {
   require run.has_stops(stops), is_path(board, network, run, path)
   require all_weigh_blockers(board, network, stops, routes), all_land(board, network, stops, routes)
+  require all_count_distance(board, network, stops, routes)
   require routes.size == stops.size + 1, covered <= stops.size, routes[covered].is_open()
   decreases covered
 
   claim is_grounded(board, stops, path, covered)
   claim every need in needs_through(routes, stops, covered) { is_met(board, network, need) }
+  claim routes[covered].cost.distance_spanned == 0
 
   if covered == 0 {
     stop_is_on_run(run, stops, 0)
   } else {
     spec from = routes[covered].crossing?.takeoff else (covered - 1)
     prove counts_blockers(board, network, stops, routes[..covered], routes[covered])
+    prove counts_distance(board, network, stops, routes[..covered], routes[covered])
     open_route_follows_path(board, network, run, stops, path, routes, from)
     path_goes_on(board, network, run, stops, path, from)
     if routes[covered].crossing is some(last) {
@@ -323,18 +360,22 @@ proof fn open_route_follows_path(
 
 proof fn best_route_follows_path(board: Board, network: Str, stops: [Stop], routes: [Route]) {
   require all_weigh_blockers(board, network, stops, routes), all_land(board, network, stops, routes)
+  require all_count_distance(board, network, stops, routes)
   require routes.size == stops.size + 1, stops.size <= 1 << 48
 
   spec needs = needs_through(routes, stops, stops.size)
+  spec cost = routes[stops.size].cost
 
   claim every run: Run {
-    if run.has_stops(stops) and has_path(board, network, run) { all_met(board, network, needs) }
+    if run.has_stops(stops) and has_path(board, network, run) {
+      all_met(board, network, needs) and cost.blockers == 0 and cost.distance_spanned == 0
+    }
   }
 
   prove every run: Run {
     every path: List<Cell> {
       if run.has_stops(stops) and is_path(board, network, run, path) {
-        all_met(board, network, needs)
+        all_met(board, network, needs) and cost.blockers == 0 and cost.distance_spanned == 0
       }
     }
   } by {

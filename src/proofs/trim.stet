@@ -76,19 +76,3 @@ proof fn takeoff_is_found(board: Board, network: Str, run: Run, stops: [Stop], c
     and stop.cell == cell
     and takes_off_before(board, network, run.end, stop)
 }
-
-// Whether any crossing that leads from one need to the next is already there.
-spec fn is_old_step(board: Board, near: Need, far: Need) -> Bool {
-  if near.span is some(span) and span.side == near.stop.exit {
-    board.piece_at(near.stop.cell)?.span == span
-      and is_connected(board, near.stop.cell, span.side, far.stop.cell)
-  }
-}
-
-proof fn met_plan_has_no_new_span(board: Board, network: Str, run: Run, needs: [Need]) {
-  require is_plan(board, network, run, needs)
-
-  claim if all_met(board, network, needs) {
-    every at in 1..needs.size { is_old_step(board, needs[at - 1], needs[at]) }
-  }
-}
