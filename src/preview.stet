@@ -7,13 +7,13 @@ import ./board { Board }
 import ./fit { Brush, Fit, Need, fit, fit_joining, price_to_lay }
 import ./grid { Cell, Run, Stop, next_stop_is_adjacent }
 import ./piece { Piece, Price }
+import ./reading { best_reading }
 import ./route { route }
-import ./spec/complete { is_complete, is_laid, is_main_part, is_path, leads, main_part_survives }
+import ./spec/complete { is_complete, is_laid, is_path, is_reading, leads, reading_survives }
 import ./spec/connections { harmless_changes_keep_connections, is_harmless, keeps_connections }
 import ./spec/joining { is_joined_fit, is_joiner }
 import ./spec/plans { all_met, has_need, is_met, is_plan, meets_need, met_plan_is_path }
 import ./spec/two_way { fair_plan_narrows_nothing, is_two_way_run, narrows_nothing, opens_fairly }
-import ./trim { trim }
 
 // A piece that a run would lay.
 pub data Ghost { piece: Piece, replaces: Piece?, price: Price }
@@ -89,7 +89,7 @@ pub fn Preview.new(
 
   // Whatever the setting, the preview follows the same route, and only joining departs from `fit`.
   spec asked = Brush(board.catalog, network, is_one_way)
-  spec planned = route(board, asked, trim(board, asked, run).stops()).needs
+  spec planned = route(board, asked, best_reading(board, asked, run).stops()).needs
   claim if board.has(run.start) and board.has(run.end) {
     (every need in planned {
       follows(board, result, need.stop.cell, fit(board, asked, need))
@@ -116,10 +116,10 @@ pub fn Preview.new(
   if not preview.can_build() { return preview }
 
   brush = Brush(board.catalog, network, is_one_way)
-  part = trim(board, brush, run)
-  needs = route(board, brush, part.stops()).needs
-  prove is_plan(board, network, part, needs)
-  proof plan_stays_on_run(board, network, run, part, needs)
+  reading = best_reading(board, brush, run)
+  needs = route(board, brush, reading.stops()).needs
+  prove is_plan(board, network, reading, needs)
+  proof plan_stays_on_run(board, network, run, reading, needs)
 
   // A complete run changes nothing, so it joins nothing either.
   should_join = is_joining and needs.any(need => fit(board, brush, need) is not :keep)
@@ -167,7 +167,7 @@ pub fn Preview.new(
       is_complete(after, network, run)
     }
   } by {
-    ghosts_complete_run(board, network, run, part, needs, preview.ghosts, after)
+    ghosts_complete_run(board, network, run, reading, needs, preview.ghosts, after)
   }
 
   prove every after: Board {
@@ -175,7 +175,7 @@ pub fn Preview.new(
       narrows_nothing(board, after)
     }
   } by {
-    fair_plan_narrows_nothing(board, after, network, part, needs)
+    fair_plan_narrows_nothing(board, after, network, reading, needs)
   }
 
   for _, ghost in preview.ghosts { preview.price += ghost.price }

@@ -22,12 +22,12 @@ proof fn ghosts_complete_run(
   board: Board,
   network: Str,
   run: Run,
-  part: Run,
+  reading: Run,
   needs: List<Need>,
   ghosts: Map<Cell, Ghost>,
   after: Board,
 ) {
-  require is_main_part(board, network, run, part), is_plan(board, network, part, needs)
+  require is_reading(board, network, run, reading), is_plan(board, network, reading, needs)
   require needs.size <= 1 << 48
   require every need in needs { is_answered(board, network, ghosts, need) }
   require every cell, ghost in ghosts {
@@ -40,8 +40,8 @@ proof fn ghosts_complete_run(
 
   harmless_changes_keep_connections(board, after)
 
-  met_plan_is_path(board, after, network, part, needs)
-  main_part_survives(board, after, network, run, part)
+  met_plan_is_path(board, after, network, reading, needs)
+  reading_survives(board, after, network, run, reading)
 }
 
 proof fn complete_run_is_on_board(board: Board, network: Str, run: Run) {
@@ -62,8 +62,8 @@ proof fn laid_run_is_complete(board: Board, network: Str, run: Run, stops: [Stop
   prove is_path(board, network, run, stops.map(stop => stop.cell))
 }
 
-proof fn plan_stays_on_run(board: Board, network: Str, run: Run, part: Run, needs: [Need]) {
-  require is_main_part(board, network, run, part), is_plan(board, network, part, needs)
+proof fn plan_stays_on_run(board: Board, network: Str, run: Run, reading: Run, needs: [Need]) {
+  require is_reading(board, network, run, reading), is_plan(board, network, reading, needs)
   require board.has(run.start), board.has(run.end)
 
   claim every need in needs { run.covers(need.stop.cell) and board.has(need.stop.cell) }

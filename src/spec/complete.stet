@@ -8,8 +8,8 @@ import ./connections { connection_is_mutual, is_connected, keeps_connections }
 pub spec fn is_complete(board: Board, network: Str, run: Run) -> Bool {
   opaque
 
-  any part: Run {
-    is_main_part(board, network, run, part) and has_path(board, network, part)
+  any reading: Run {
+    is_reading(board, network, run, reading) and has_path(board, network, reading)
   }
 }
 
@@ -37,18 +37,19 @@ pub spec fn is_path(board: Board, network: Str, run: Run, path: [Cell]) -> Bool 
     }
 }
 
-// Whether the part is the whole run, apart from an end that's partway along a crossing.
-pub spec fn is_main_part(board: Board, network: Str, run: Run, part: Run) -> Bool {
+// Whether the reading is the whole run, less any stretch at either end that lies along a crossing.
+pub spec fn is_reading(board: Board, network: Str, run: Run, reading: Run) -> Bool {
   opaque
 
-  part.bend == run.bend
-    and run.covers(part.start)
-    and run.covers(part.end)
-    and run.position(part.start) <= run.position(part.end)
-    and (part.start == run.start
-      or any takeoff: Cell { leads_past(board, network, takeoff, run.start, part.start) })
-    and (part.end == run.end
-      or any landing: Cell { leads_past(board, network, part.end, run.end, landing) })
+  reading.bend == run.bend
+    and run.covers(reading.start)
+    and run.covers(reading.end)
+    and run.position(reading.start) <= run.position(reading.end)
+    and (reading.start == run.start or any takeoff: Cell {
+      leads_past(board, network, takeoff, run.start, reading.start)
+    })
+    and (reading.end == run.end
+      or any landing: Cell { leads_past(board, network, reading.end, run.end, landing) })
 }
 
 // Whether a crossing leads past the cell, and the network has no piece of its own there.
@@ -102,18 +103,18 @@ pub spec fn direction(from: Cell, to: Cell) -> Side {
   }
 }
 
-pub proof fn main_part_survives(before: Board, after: Board, network: Str, run: Run, part: Run) {
-  require is_main_part(before, network, run, part), keeps_connections(before, after)
+pub proof fn reading_survives(before: Board, after: Board, network: Str, run: Run, reading: Run) {
+  require is_reading(before, network, run, reading), keeps_connections(before, after)
   require every cell: Cell {
-    part.covers(cell) or after.piece_at(cell) == before.piece_at(cell)
+    reading.covers(cell) or after.piece_at(cell) == before.piece_at(cell)
   }
 
-  claim is_main_part(after, network, run, part)
+  claim is_reading(after, network, run, reading)
 
   prove every from: Cell {
     every cell: Cell {
       every to: Cell {
-        if leads_past(before, network, from, cell, to) and not part.covers(cell) {
+        if leads_past(before, network, from, cell, to) and not reading.covers(cell) {
           leads_past(after, network, from, cell, to)
         }
       }
