@@ -5,11 +5,11 @@ part proofs/joining, proofs/preview
 import ./blocker { Blocker, are_off_board_ends, is_cause, off_board_ends }
 import ./board { Board }
 import ./fit { Brush, Fit, Need, fit, fit_joining, price_to_lay }
-import ./grid { Cell, Run, Stop, next_stop_is_adjacent }
+import ./grid { Cell, Run }
 import ./piece { Piece, Price }
 import ./reading { best_reading }
 import ./route { route }
-import ./spec/complete { is_complete, is_laid, is_path, is_reading, leads, reading_survives }
+import ./spec/complete { is_complete, is_reading, reading_survives }
 import ./spec/connections { harmless_changes_keep_connections, is_harmless, keeps_connections }
 import ./spec/joining { is_joined_fit, is_joiner }
 import ./spec/plans { all_met, has_need, is_met, is_plan, meets_need, met_plan_is_path }
@@ -66,13 +66,6 @@ pub fn Preview.new(
     result.can_build() and result.ghosts.is_empty() and result.price == 0
   }
 
-  // That includes any run whose every cell lets it through on the ground.
-  claim if run.stops() returns stops {
-    if every stop in stops { is_laid(board, network, stop) } {
-      result.can_build() and result.ghosts.is_empty() and result.price == 0
-    }
-  }
-
   // If nothing blocks the run, its ghosts are all that it takes to complete it.
   claim every after: Board {
     if result.can_build() and is_built(board, result.ghosts, after) {
@@ -80,6 +73,7 @@ pub fn Preview.new(
     }
   }
 
+  // A two-way run's ghosts never meet a two-way opening with a new one-way side.
   claim every after: Board {
     if is_two_way_run(board.catalog, network, is_one_way)
         and is_built(board, result.ghosts, after) {
@@ -97,13 +91,6 @@ pub fn Preview.new(
   }
 
   proof complete_run_is_on_board(board, network, run)
-  prove every laid: List<Stop> {
-    if run.has_stops(laid) and every stop in laid { is_laid(board, network, stop) } {
-      is_complete(board, network, run)
-    }
-  } by {
-    laid_run_is_complete(board, network, run, laid)
-  }
 
   var preview = Preview {
     run,
@@ -118,68 +105,40 @@ pub fn Preview.new(
   brush = Brush(board.catalog, network, is_one_way)
   reading = best_reading(board, brush, run)
   needs = route(board, brush, reading.stops()).needs
-  prove is_plan(board, network, reading, needs)
   proof plan_stays_on_run(board, network, run, reading, needs)
+  preview.show(board, brush, needs)
+  proof ghosts_complete_run(board, brush, run, reading, needs, preview)
+  proof ghosts_narrow_nothing(board, brush, reading, needs, preview)
+  for _, ghost in preview.ghosts { preview.price += ghost.price }
+  preview
+}
+
+// Adds a ghost or a blocker for each need that isn't met already.
+fn Preview.show(edit self, board: Board, brush: Brush, needs: [Need]) {
+  proved require @ghosts.is_empty(), @blockers.is_empty(), are_separate_cells(board, needs)
+
+  claim identical(self, Preview { ..old self, ghosts: @ghosts, blockers: @blockers })
+  claim @answers(board, brush, needs, needs.size)
+  claim every need in needs {
+    follows(board, self, need.stop.cell, fit(board, brush, need))
+  }
 
   // A complete run changes nothing, so it joins nothing either.
-  should_join = is_joining and needs.any(need => fit(board, brush, need) is not :keep)
+  should_join = @is_joining and needs.any(need => fit(board, brush, need) is not :keep)
   for at, need in needs {
-    invariant every cell, _ in preview.ghosts {
-      any done in 0..at { needs[done].stop.cell == cell }
-    }
-
-    invariant if preview.can_build() {
-      every done in 0..at { is_answered(board, network, preview.ghosts, needs[done]) }
-    }
-
-    invariant every cell, _ in preview.blockers {
-      any done in 0..at { needs[done].stop.cell == cell }
-    }
-
+    invariant @answers(board, brush, needs, at)
     invariant every done in 0..at {
-      follows(board, preview, needs[done].stop.cell, fit(board, brush, needs[done]))
-    }
-
-    invariant every done in 0..at { is_fair(board, brush, preview.ghosts, needs[done]) }
-    invariant preview.price == 0
-    invariant if all_met(board, network, needs) {
-      preview.can_build() and preview.ghosts.is_empty()
-    }
-
-    invariant every cell, ghost in preview.ghosts { is_sound_ghost(board, network, cell, ghost) }
-
-    invariant every cell, blocker in preview.blockers {
-      run.covers(cell) and is_cause(board, network, cell, blocker)
+      follows(board, self, needs[done].stop.cell, fit(board, brush, needs[done]))
     }
 
     cell = need.stop.cell
-    prove every done in 0..at { needs[done].stop.cell != cell }
     choice = if should_join { fit_joining(board, brush, need) } else { fit(board, brush, need) }
     match choice {
       :keep => {}
-      :lay(index) => preview.ghosts[cell] = ghost_of(board, cell, board.catalog[index])
-      :blocked(blocker) => preview.blockers[cell] = blocker
+      :lay(index) => @ghosts[cell] = ghost_of(board, cell, board.catalog[index])
+      :blocked(blocker) => @blockers[cell] = blocker
     }
   }
-
-  prove every after: Board {
-    if preview.can_build() and is_built(board, preview.ghosts, after) {
-      is_complete(after, network, run)
-    }
-  } by {
-    ghosts_complete_run(board, network, run, reading, needs, preview.ghosts, after)
-  }
-
-  prove every after: Board {
-    if not brush.is_one_way and is_built(board, preview.ghosts, after) {
-      narrows_nothing(board, after)
-    }
-  } by {
-    fair_plan_narrows_nothing(board, after, network, reading, needs)
-  }
-
-  for _, ghost in preview.ghosts { preview.price += ghost.price }
-  preview
 }
 
 // Whether the ghost is one that a run of this network may lay there, and is priced as it should be.

@@ -1,7 +1,7 @@
 // Says what it means for a run to be complete.
 
 import ../board { Board }
-import ../grid { Cell, Run, Side, Stop, distance_toward }
+import ../grid { Cell, Run, Side, Stop, distance_toward, next_stop_is_adjacent }
 import ./connections { connection_is_mutual, is_connected, keeps_connections }
 
 // Whether the network leads along the run from end to end, in the direction that it was dragged.
@@ -101,6 +101,21 @@ pub spec fn direction(from: Cell, to: Cell) -> Side {
   } else {
     :east
   }
+}
+
+// Any run whose every cell lets it through on the ground is complete, and so costs nothing.
+pub proof fn laid_run_is_complete(board: Board, network: Str, run: Run, stops: [Stop]) {
+  require run.has_stops(stops), stops.size <= 1 << 48
+  require every stop in stops { is_laid(board, network, stop) }
+
+  claim is_complete(board, network, run)
+
+  prove every at in 1..stops.size { leads(board, network, stops[at - 1].cell, stops[at].cell) } by {
+    // Each stop is next to the one before, so their pieces meet on the ground.
+    next_stop_is_adjacent(run, stops, at)
+  }
+
+  prove is_path(board, network, run, stops.map(stop => stop.cell))
 }
 
 pub proof fn reading_survives(before: Board, after: Board, network: Str, run: Run, reading: Run) {
