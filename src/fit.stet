@@ -23,22 +23,27 @@ internal fn Brush.new(catalog: [Piece], network: Str, is_one_way: Bool) -> Brush
   claim result.network == network
     and result.is_one_way != is_two_way_run(catalog, network, is_one_way)
 
-  has_two_way = catalog.any(piece => can_lay(piece, network) and is_two_way(piece))
+  has_two_way = catalog.any(piece => can_lay(piece, network) and has_two_way_side(piece))
   Brush { network, is_one_way: is_one_way or not has_two_way }
 }
 
-internal fn fit(board: Board, brush: Brush, need: Need) -> Fit {
-  claim if result is :lay(index) {
+// Whether a piece that's chosen is one to lay, meets the need and does no harm. In a two-way run,
+// it also meets no two-way opening with a new one-way side.
+spec fn is_sound_fit(board: Board, brush: Brush, need: Need, choice: Fit) -> Bool {
+  if choice is :lay(index) {
     board.catalog.get(index) is some(piece)
       and can_lay(piece, brush.network)
       and is_harmless(board, need.stop.cell, piece)
       and meets_need(piece, brush.network, need)
+      and if not brush.is_one_way and board.has(need.stop.cell) {
+        opens_fairly(board, need.stop, piece)
+      }
   }
+}
 
-  claim if result is :lay(index) and not brush.is_one_way and board.has(need.stop.cell) {
-    board.catalog.get(index) is some(piece) and opens_fairly(board, need.stop, piece)
-  }
-
+// Says what a stop gets with joining off.
+internal fn fit(board: Board, brush: Brush, need: Need) -> Fit {
+  claim is_sound_fit(board, brush, need, result)
   claim if result is :blocked(blocker) and board.has(need.stop.cell) {
     is_cause(board, brush.network, need.stop.cell, blocker)
   }
@@ -69,17 +74,7 @@ internal fn fit(board: Board, brush: Brush, need: Need) -> Fit {
 
 // Like `fit`, but a cell on the ground also joins the open ends that face it, if it can.
 internal fn fit_joining(board: Board, brush: Brush, need: Need) -> Fit {
-  claim if result is :lay(index) {
-    board.catalog.get(index) is some(piece)
-      and can_lay(piece, brush.network)
-      and is_harmless(board, need.stop.cell, piece)
-      and meets_need(piece, brush.network, need)
-  }
-
-  claim if result is :lay(index) and not brush.is_one_way and board.has(need.stop.cell) {
-    board.catalog.get(index) is some(piece) and opens_fairly(board, need.stop, piece)
-  }
-
+  claim is_sound_fit(board, brush, need, result)
   claim if fit(board, brush, need) returns off {
     result == off or is_joined_fit(board, need.stop.cell, off, result)
   }
@@ -137,7 +132,11 @@ fn would_cut(board: Board, brush: Brush, cell: Cell, span: Span) -> Bool {
 
 fn can_lay(piece: Piece, network: Str) -> Bool { piece.network == network and not piece.is_fixed }
 
-fn is_two_way(piece: Piece) -> Bool { Side.all.any(side => piece.opening(side) == :two_way) }
+fn has_two_way_side(piece: Piece) -> Bool { Side.all.any(side => piece.opening(side) == :two_way) }
+
+fn has_one_way_side(piece: Piece) -> Bool {
+  Side.all.any(side => piece.opening(side) is :inlet | :outlet)
+}
 
 // Whether the run can pass through the piece, in the direction that it was dragged.
 fn carries(piece: Piece, need: Need) -> Bool {
@@ -199,7 +198,7 @@ fn loose_tip(board: Board, stop: Stop) -> Side? {
 
   piece = try board.piece_at(stop.cell)
   if piece.span is not none { return none }
-  if Side.all.count(side => piece.opening(side) != :closed) != 2 { return none }
+  if piece.count_openings() != 2 { return none }
 
   loose = Side.all.filter(
     side => could_move(piece, stop, side) and board.connection(stop.cell, side) is none
@@ -225,7 +224,7 @@ fn is_free_end(board: Board, stop: Stop) -> Bool {
 
 // Orders the pieces that suit a stop. The fields are in order of importance, and less is better.
 data Rank {
-  // A click has no sides of its own to be one-way or two-way, so all of the piece's openings count.
+  // A click prefers the kind of piece that was asked for, one-way or two-way.
   is_wrong_kind: Bool,
   // Sides that would carry a one-way run both ways.
   two_way_sides: Int,
@@ -240,29 +239,25 @@ data Rank {
 Rank is Ordered
 
 fn rank(board: Board, brush: Brush, stop: Stop, piece: Piece) -> Rank {
-  var rank = Rank {
-    is_wrong_kind: false,
-    two_way_sides: 0,
-    unjoined_sides: 0,
-    open_sides: 0,
-    veers: false,
+  Rank {
+    is_wrong_kind: stop.is_click() and not suits_click(brush, piece),
+    two_way_sides: Side.all.count(side => {
+      brush.is_one_way and stop.has_side(side) and piece.opening(side) == :two_way
+    }),
+    unjoined_sides: Side.all.count(side => {
+      not stop.has_side(side) and not board.would_join(stop.cell, side, piece)
+    }),
+    open_sides: piece.count_openings(),
+    veers: Side.all.any(side => {
+      piece.opening(side) != :closed
+        and not stop.has_side(side)
+        and not stop.has_side(side.opposite())
+    }),
     price: piece.price,
   }
+}
 
-  for side in Side.all {
-    opening = piece.opening(side)
-    if opening != :closed {
-      rank.open_sides += 1
-      if stop.is_click() and (opening == :two_way) == brush.is_one_way { rank.is_wrong_kind = true }
-    }
-
-    if stop.has_side(side) {
-      if brush.is_one_way and opening == :two_way { rank.two_way_sides += 1 }
-    } else {
-      if not board.would_join(stop.cell, side, piece) { rank.unjoined_sides += 1 }
-      if opening != :closed and not stop.has_side(side.opposite()) { rank.veers = true }
-    }
-  }
-
-  rank
+// A click has no sides of its own to be one-way or two-way, so all of the piece's openings count.
+fn suits_click(brush: Brush, piece: Piece) -> Bool {
+  if brush.is_one_way { not has_two_way_side(piece) } else { not has_one_way_side(piece) }
 }

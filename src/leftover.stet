@@ -111,7 +111,7 @@ internal fn change_at(board: Board, network: Str, stop: Stop) -> Change? {
   if others.is_empty() { return emptied }
 
   candidates = board.catalog.filter(piece => can_stand_in(piece, before, stop, others))
-  if candidates.min_by(piece => (count_openings(piece), piece.price)) is some(piece) {
+  if candidates.min_by(piece => (piece.count_openings(), piece.price)) is some(piece) {
     return Change { removes: before, leaves: piece, refund: before.price - piece.price }
   }
 
@@ -135,8 +135,6 @@ fn is_alike(piece: Piece, other: Piece, side: Side) -> Bool {
   piece.opening(side) == other.opening(side)
     and piece.spans_toward(side) == other.spans_toward(side)
 }
-
-fn count_openings(piece: Piece) -> Int { Side.all.count(side => piece.opening(side) != :closed) }
 
 // Whether the piece takes in at one of these sides, and gives out at a different one.
 fn flows_through(piece: Piece, sides: [Side]) -> Bool {

@@ -58,6 +58,8 @@ pub fn Piece.opening(self, side: Side) -> Opening {
   }
 }
 
+internal fn Piece.count_openings(self) -> Int { Side.all.count(side => @opening(side) != :closed) }
+
 pub fn Piece.spans_toward(self, side: Side) -> Bool { @span is some(span) and span.side == side }
 
 // Returns what a neighbor on this side sees. A span passes it by.
