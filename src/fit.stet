@@ -3,7 +3,8 @@
 import ./blocker { Blocker, is_cause }
 import ./board { Board }
 import ./grid { Cell, Side, Stop }
-import ./piece { Opening, Piece, Price, Span }
+import ./piece { Piece, Price, Span }
+import ./sides { Sides }
 import ./spec/connections { is_harmless }
 import ./spec/joining { is_joined_fit }
 import ./spec/plans { cuts_nothing, is_met, meets_need }
@@ -101,15 +102,14 @@ fn joins_open_end(board: Board, stop: Stop, piece: Piece) -> Bool {
 // Finds the piece to lay, by its position in the catalog. `may_join` lets its spare openings join
 // the open ends that face them.
 fn best_piece(board: Board, brush: Brush, need: Need, may_join: Bool) -> Size? {
-  tip = loose_tip(board, need.stop)
+  sides = Sides(board, need.stop, brush.is_one_way, may_join)
   var best: (Rank, Size)? = none
   for index, piece in board.catalog {
     invariant if best is some((_, chosen)) {
-      chosen < board.catalog.size
-        and suits(board, brush, need, tip, may_join, board.catalog[chosen])
+      chosen < board.catalog.size and suits(board, brush, need, sides, board.catalog[chosen])
     }
 
-    if not suits(board, brush, need, tip, may_join, piece) { continue }
+    if not suits(board, brush, need, sides, piece) { continue }
     candidate = (rank(board, brush, need.stop, piece), index)
     if best is none or (best is some(leader) and candidate < leader) { best = candidate }
   }
@@ -152,69 +152,11 @@ fn opposes(piece: Piece, stop: Stop) -> Bool {
 }
 
 // Whether the piece may be laid at this stop.
-fn suits(board: Board, brush: Brush, need: Need, tip: Side?, may_join: Bool, piece: Piece) -> Bool {
+fn suits(board: Board, brush: Brush, need: Need, sides: Sides, piece: Piece) -> Bool {
   carries(piece, need)
     and can_lay(piece, brush.network)
     and piece.span == (board.piece_at(need.stop.cell)?.span else need.span)
-    and Side.all.all(side => suits_side(board, brush, need.stop, tip, may_join, piece, side))
-}
-
-fn suits_side(
-  board: Board,
-  brush: Brush,
-  stop: Stop,
-  tip: Side?,
-  may_join: Bool,
-  piece: Piece,
-  side: Side,
-) -> Bool {
-  opening = piece.opening(side)
-  if side != tip and opening_before(board, stop, side) is some(before) { return opening == before }
-  if stop.has_side(side) { return brush.is_one_way or opening == :two_way }
-
-  // Unless it's asked to, a spare opening mustn't join a line that the player only dragged past.
-  if piece.spans_toward(side) { return board.partner_for(stop.cell, piece) is none }
-  if not board.would_join(stop.cell, side, piece) { return true }
-
-  // A two-way run only joins a two-way open end by a two-way side.
-  may_join and (brush.is_one_way or opening == :two_way or not faces_two_way(board, stop, side))
-}
-
-fn faces_two_way(board: Board, stop: Stop, side: Side) -> Bool {
-  board.piece_at(stop.cell.toward(side))?.opening(side.opposite()) == :two_way
-}
-
-// Returns the opening that the piece which is there now has on this side, if it's open.
-fn opening_before(board: Board, stop: Stop, side: Side) -> Opening? {
-  opening = (try board.piece_at(stop.cell)).opening(side)
-  if opening == :closed { none } else { opening }
-}
-
-// A run that carries on from the tip of a line bends it, and doesn't make a junction with a loose
-// arm. This returns the side of the opening that may move to the run, if just one could and the run
-// doesn't use it already.
-fn loose_tip(board: Board, stop: Stop) -> Side? {
-  claim if result is some(side) { board.connection(stop.cell, side) is none }
-
-  piece = try board.piece_at(stop.cell)
-  if piece.span is not none { return none }
-  if piece.count_openings() != 2 { return none }
-
-  loose = Side.all.filter(
-    side => could_move(piece, stop, side) and board.connection(stop.cell, side) is none
-  )
-  if loose is [side] and not stop.has_side(side) { side } else { none }
-}
-
-// Whether the run could move this one of a piece's two openings, if it meets nothing. At an end of
-// the run, it has to flow the run's way. In the middle, the run has to use just the other one.
-fn could_move(piece: Piece, stop: Stop, side: Side) -> Bool {
-  opening = piece.opening(side)
-  entry = stop.entry else return opening.gives_out
-  exit = stop.exit else return opening.takes_in
-  opening != :closed
-    and not stop.has_side(side)
-    and (piece.opening(entry) != :closed or piece.opening(exit) != :closed)
+    and sides.allow(board, piece)
 }
 
 // Whether the run starts or ends here on bare ground, where it may join open ends that face it.
