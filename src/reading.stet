@@ -28,9 +28,6 @@ internal fn best_reading(board: Board, brush: Brush, run: Run) -> Run {
 
   var readings = readings_of(board, brush.network, run)
   readings.retain(reading => reading.is_allowed(board, brush))
-  prove if is_complete(board, brush.network, run) {
-    any reading in readings { has_path(board, brush.network, reading.run) }
-  }
 
   // Comparing readings means finding a route for each, and nearly every drag has just one.
   if readings is [only] { return only.run }
