@@ -107,7 +107,7 @@ A two-way drag that passes a one-way piece leads only one way. The piece is left
 
 ## Speed
 
-The time for a preview, of laying or of removing, grows with the run's length and the size of the catalog, but not with the board's size or a crossing's reach. The benchmark drags across 8,191 cells and 1,024 rivers, on a board with a million pieces. Its preview usually took 12 to 15 ms, with joining on or off, and its removal's preview took about 3 ms. Times vary by machine and from run to run, and some runs took over twice as long. To measure your own, run `stet build bench/main.stet -o tmp/bench` and then `tmp/bench`.
+The time for a preview, of laying or of removing, grows with the run's length and the size of the catalog, but not with the board's size or a crossing's reach. The benchmark drags across 8,191 cells and 1,024 rivers, on a board with a million pieces. Its preview nearly always took from 11 to 27 ms, with joining on or off, and its removal's preview took about 3 ms. Times vary by machine, and from one run to the next. To measure your own, run `stet build bench/main.stet -o tmp/bench` and then `tmp/bench`.
 
 Committing a westward run with very many crossings is slow, since its time grows with the square of their number. Laying 100,000 bridges took 6 seconds going west, against 2 going east, and laying 400,000 going west took 100 seconds. Committing a removal slows down in the same way going east, where taking up 100,000 bridges took 4 seconds.
 
