@@ -102,6 +102,10 @@ fn joins_open_end(board: Board, stop: Stop, piece: Piece) -> Bool {
 // Finds the piece to lay, by its position in the catalog. `may_join` lets its spare openings join
 // the open ends that face them.
 fn best_piece(board: Board, brush: Brush, need: Need, may_join: Bool) -> Size? {
+  claim if result is some(index) and not brush.is_one_way and board.has(need.stop.cell) {
+    board.catalog.get(index) is some(piece) and opens_fairly(board, need.stop, piece)
+  }
+
   sides = Sides(board, need.stop, brush.is_one_way, may_join)
   var best: (Rank, Size)? = none
   for index, piece in board.catalog {

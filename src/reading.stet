@@ -95,10 +95,13 @@ fn Reading.is_allowed(self, board: Board, brush: Brush) -> Bool {
     result
   }
 
+  proof run_with_path_is_under_nothing(board, brush.network, self)
   @can_reach(board, brush, @run.start, @landings) and @can_reach(board, brush, @run.end, @takeoffs)
 }
 
 fn Reading.can_reach(self, board: Board, brush: Brush, ground: Cell, ends_in_way: [Cell]) -> Bool {
+  claim if ends_in_way.is_empty() { result }
+
   if ends_in_way.is_empty() { return true }
   if board.piece_at(ground) is not none or board.obstacle_at(ground) is not none { return false }
   stops = @run.stops()

@@ -1,6 +1,5 @@
 // Says what each side of a stop asks of the piece that's laid there.
 
-import arrays
 import ./board { Board }
 import ./grid { Cell, Side, Stop }
 import ./piece { Opening, Piece }
@@ -17,20 +16,23 @@ internal type Sides { cell: Cell, rules: [Rule; 4] }
 internal fn Sides.new(board: Board, stop: Stop, is_one_way: Bool, may_join: Bool) -> Sides {
   tip = loose_tip(board, stop)
   before = board.piece_at(stop.cell)
-  rules = arrays.map(Side.all, side => {
+  var rules = [Rule.any_opening; 4]
+  for side in Side.all {
     opening = before?.opening(side) else :closed
-    if opening != :closed and side != tip { return Rule.exactly(opening) }
-    if stop.has_side(side) {
-      return if is_one_way { :any_opening } else { :exactly(:two_way) }
+    rules[Int(side)] = if opening != :closed and side != tip {
+      :exactly(opening)
+    } else if stop.has_side(side) {
+      if is_one_way { :any_opening } else { :exactly(:two_way) }
+    } else if not may_join {
+      // Unless it's asked to, a spare opening mustn't join a line that's only dragged past.
+      :spare(:nothing)
+    } else if not is_one_way and faces_two_way(board, stop, side) {
+      // A two-way run only joins a two-way open end by a two-way side.
+      :spare(:two_way_only)
+    } else {
+      :spare(:anything)
     }
-
-    // Unless it's asked to, a spare opening mustn't join a line that the player only dragged past.
-    if not may_join { return :spare(:nothing) }
-
-    // A two-way run only joins a two-way open end by a two-way side.
-    if not is_one_way and faces_two_way(board, stop, side) { return :spare(:two_way_only) }
-    :spare(:anything)
-  })
+  }
 
   Sides { cell: stop.cell, rules }
 }

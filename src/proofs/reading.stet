@@ -22,6 +22,16 @@ spec fn Reading.lists_its_crossings(self, board: Board, network: Str) -> Bool {
   }
 }
 
+proof fn run_with_path_is_under_nothing(board: Board, network: Str, reading: Reading) {
+  claim if reading.lists_its_crossings(board, network) and has_path(board, network, reading.run) {
+    reading.landings.is_empty() and reading.takeoffs.is_empty()
+  } by {
+    // Both of its ends hold the network's pieces.
+    prove board.piece_at(reading.run.start)?.network == network
+    prove board.piece_at(reading.run.end)?.network == network
+  }
+}
+
 spec fn Reading.is_of(self, board: Board, network: Str, whole: Run) -> Bool {
   is_reading(board, network, whole, @run) and @lists_its_crossings(board, network)
 }
